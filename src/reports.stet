@@ -1,0 +1,50 @@
+// A walker's own reports. Nothing here reads anyone else's, or any of the ranger's work, so no
+// answer or refusal can give those away.
+import calls
+import server/backend { Tx, User }
+import server/private_rows { Private }
+import ../share/answers { Answers, MinutesAgo }
+import ./access
+import ./state { Report, State }
+
+// `position` is its place among this walker's reports. Its number in the survey would tell them how
+// many other people had reported meanwhile.
+pub data OwnReport { key position: Int, answers: Answers, seen_at: Moment }
+
+// Anyone can join, so this keeps one account from burying the ranger in reports.
+const most_in_a_day = 60
+
+// The newest comes first.
+export query mine(user: User, db: State) -> List<OwnReport> {
+  var listed = List<OwnReport>()
+  for position, (_, report) in access.own_reports(db, user) {
+    listed.push(OwnReport { position, answers: report.answers, seen_at: report.seen_at })
+  }
+
+  listed.reversed()
+}
+
+// This takes how long ago the track was seen, and not when, since a phone's clock may be wrong.
+export mutation send(
+  user: User,
+  edit db: State,
+  edit tx: Tx,
+  answers: Answers,
+  minutes_ago: MinutesAgo,
+) {
+  report = Report { answers, seen_at: tx.now - 1m * minutes_ago, sent_at: tx.now }
+  earlier = access.own_reports(db, user)
+  if earlier.any(((_, other)) => is_repeat(report, other)) { return }
+  if earlier.count(((_, other)) => other.sent_at > tx.now - 24h) >= most_in_a_day {
+    fail calls.invalid(
+      "You've sent {most_in_a_day} reports in a day. Please send this one tomorrow."
+    )
+  }
+
+  db.reports.insert(db.reports.size() + 1, Private(tx.user_id, report))
+}
+
+// Someone who never heard that their report arrived will send it again.
+fn is_repeat(report: Report, other: Report) -> Bool {
+  report.answers == other.answers and other.seen_at - 2m <= report.seen_at <= other.seen_at + 2m
+}
