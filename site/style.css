@@ -9,6 +9,37 @@
 
 .cards { display: grid; gap: 0.75rem; padding: 0; list-style: none }
 
+/* Each species has one color, on the map and everywhere else. */
+.species-lynx { --species: light-dark(#9a6408, #efbd5b) }
+.species-wolf { --species: light-dark(#3f5aa8, #9db3f5) }
+.species-fox { --species: light-dark(#c2410c, #fb9a6b) }
+.species-wolverine { --species: light-dark(#86398f, #dba0e3) }
+.species-hare { --species: light-dark(#0f766e, #62d2c4) }
+.species-moose { --species: light-dark(#5f4632, #cdb49e) }
+.species-unknown { --species: light-dark(#64748b, #a3b1c4) }
+
+.footprint { flex: none; width: var(--print-size, 2.5rem); height: var(--print-size, 2.5rem); color: var(--species) }
+.wandering-track { width: 100%; max-width: 26rem; height: auto; color: var(--primary-text) }
+
+.own-report { --print-size: 3.5rem; display: flex; flex-wrap: wrap; align-items: center; gap: 1rem }
+.own-report > div { flex: 1 1 12rem }
+.own-report h2 { font-size: 1.2rem }
+
+.welcome {
+  display: grid;
+  grid-template-columns: repeat(auto-fit, minmax(min(20rem, 100%), 1fr));
+  place-content: center;
+  align-items: center;
+  gap: 2rem 3rem;
+  max-width: 60rem;
+  min-height: 100dvh;
+  margin-inline: auto;
+  padding: 1.5rem;
+}
+.welcome h1 { font-size: clamp(2rem, 5vw, 3rem); line-height: 1.1 }
+.welcome h1 ~ p { font-size: 1.1rem }
+.welcome :is(input, button) { min-height: 3rem }
+
 .sign-in { width: 100%; max-width: 24rem; margin-inline: auto }
 .signed-out { visibility: hidden }
 .sign-in-again { width: 26rem; border: 0; background: none; box-shadow: none }

@@ -33,6 +33,7 @@ test "a walker sees their own reports, newest first, and nobody else's" with sce
     tab = ann.open_tab("/my-reports")
     expect tab.texts(css(".own-report h2"))
       == ["Unknown animal at 1 Windy Gap", "Lynx at 6 Old Mill"]
+    expect tab.count(css(".own-report .footprint.species-lynx")) == 1
     expect tab.texts(css(".own-report p"))
       == ["Heading unknown, snowed in", "Heading east, clean prints"]
     expect tab.texts(css(".own-report small"))

@@ -1,6 +1,7 @@
 // What a walker has sent, just as they sent it.
 import locale
 import ../../src/reports { OwnReport }
+import ./footprints { Footprint }
 import ./layout { Shell }
 
 view MyReportsScreen() at "/my-reports" in Shell {
@@ -23,6 +24,7 @@ view MyReportsScreen() at "/my-reports" in Shell {
 
 view OwnReportCard(report: OwnReport) {
   <li class="card own-report">
+    <Footprint species={report.answers.species}/>
     <div>
       <h2>{report.answers.title()}</h2>
       <p>{report.answers.details()}</p>
