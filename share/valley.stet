@@ -1,5 +1,8 @@
 // Rime Valley, which is invented. Three paths run along it, and each has four numbered markers.
 
+pub const map_width = 800
+pub const map_height = 640
+
 // `x` and `y` are a marker's place on the map, east and south of its top left corner.
 pub table Marker | number: Int | title: Str      | x: Int | y: Int {
   windy_gap      | 1           | "Windy Gap"     | 110    | 170
@@ -17,3 +20,10 @@ pub table Marker | number: Int | title: Str      | x: Int | y: Int {
 }
 
 pub fn Marker.label(self) -> Text { "{@number} {@title}" }
+
+// The ridge, river and forest paths all begin at the trailhead.
+pub const paths: List<List<Marker>> = [
+  [:trailhead, :windy_gap, :raven_crag, :high_cairn, :eagle_pass],
+  [:trailhead, :old_mill, :stone_bridge, :frozen_tarn],
+  [:trailhead, :birch_stand, :loggers_hut, :black_bog, :spruce_hollow],
+]

@@ -9,6 +9,9 @@
 
 .cards { display: grid; gap: 0.75rem; padding: 0; list-style: none }
 
+/* A button for a gloved thumb. */
+.big { min-width: 4rem; min-height: 4rem; font-size: 1.15rem; touch-action: manipulation }
+
 /* Each species has one color, on the map and everywhere else. */
 .species-lynx { --species: light-dark(#9a6408, #efbd5b) }
 .species-wolf { --species: light-dark(#3f5aa8, #9db3f5) }
@@ -38,7 +41,7 @@
 }
 .welcome h1 { font-size: clamp(2rem, 5vw, 3rem); line-height: 1.1 }
 .welcome h1 ~ p { font-size: 1.1rem }
-.welcome :is(input, button) { min-height: 3rem }
+.welcome :is(input, button) { width: 100%; min-height: 3rem; font-size: 1rem }
 
 .sign-in { width: 100%; max-width: 24rem; margin-inline: auto }
 .signed-out { visibility: hidden }

@@ -7,6 +7,7 @@ import ./layout { Layout, Shell }
 import ./account_screen
 import ./my_reports_screen
 import ./people_screen
+import ./report_screen
 import ./reset_screens
 import ./sign_in { Welcome }
 
@@ -14,7 +15,7 @@ import ./sign_in { Welcome }
 const config = site.Config {}
 
 view Home() at "/" in Shell {
-  task go_to_first_screen { router.replace("/my-reports") }
+  task go_to_first_screen { router.replace("/report") }
 
   <main></main>
 }

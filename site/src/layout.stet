@@ -27,6 +27,9 @@ pub view Shell(children: view()) in Layout {
     <header>
       <a class="brand" href="/"><Icon name={icons.paw_print}/>"Snow Tracks"</a>
       <nav>
+        <a href="/report" aria-current={if is_at("report") { "page" }}>
+          <Icon name={icons.map_pin_plus}/>"Report"
+        </a>
         <a href="/my-reports" aria-current={if is_at("my-reports") { "page" }}>
           <Icon name={icons.notebook_text}/>"My reports"
         </a>

@@ -1,0 +1,94 @@
+import test_tabs { BrowserTab, css }
+import server/scenarios { wait }
+import ../../share/answers { Answers }
+import ../account { joined }
+import ../main { play }
+import ../reports { lynx_at_mill }
+
+with scenarios, test_tabs
+
+fn choose(tab: BrowserTab, labels: [Str]) {
+  for label in labels {
+    tab.click(label)
+    wait(1s)
+  }
+}
+
+fn describe_lynx(tab: BrowserTab) { choose(tab, ["6 Old Mill", "Lynx", "East", "Clean"]) }
+
+test "a track is reported in five presses, and the next report starts blank" {
+  play(() => {
+    ann = joined("ann")
+    tab = ann.open_tab("/")
+    choose(tab, ["11 Black Bog on the map", "Wolf", "Southwest", "Snowed in", "Send report"])
+    expect tab.is_visible("Thank you")
+    expect ann.send(Server.reports.mine()).map(it => it.answers)
+      == [Answers { marker: :black_bog, species: :wolf, heading: :southwest, prints: :snowed_in }]
+    tab.click("Report another track")
+    expect tab.texts(css(".progress b")) == ["–", "–", "–", "–"]
+  })
+}
+
+test "a glove's second tap stays on the same question" {
+  play(() => {
+    tab = joined("ann").open_tab("/report")
+    tab.click("6 Old Mill")
+    wait(200ms)
+    choose(tab, ["6 Old Mill"])
+    expect tab.is_visible("Which footprint matches?")
+    expect tab.texts(css(".progress b")) == ["No. 6", "–", "–", "–"]
+  })
+}
+
+test "an answer and the time can be changed before sending" {
+  play(() => {
+    tab = joined("ann").open_tab("/report")
+    describe_lynx(tab)
+    expect tab.is_disabled("An hour later")
+    choose(tab, ["An hour earlier", "An hour earlier", "An hour earlier", "An hour later"])
+    choose(tab, ["Print: Lynx", "Fox"])
+    expect tab.is_visible("Fox at 6 Old Mill") and tab.is_visible("7:00 AM")
+    choose(tab, ["Send report", "See my reports"])
+    expect tab.is_visible("Fox at 6 Old Mill") and tab.is_visible("Seen Mar 1, 2027, 7:00 AM")
+  })
+}
+
+test "with no signal, a report keeps its answers and its time until it can be sent" {
+  play(() => {
+    tab = joined("ann").open_tab("/report")
+    tab.set_network(:offline)
+    describe_lynx(tab)
+    tab.click("Send report")
+    wait(2h)
+    expect tab.has_text(css("main"), "There's no signal.")
+    tab.set_network(:ok)
+    tab.reload()
+    choose(tab, ["Send report", "See my reports"])
+    expect tab.texts(css(".own-report small")) == ["Seen Mar 1, 2027, 9:00 AM"]
+  })
+}
+
+test "a report is saved once, whatever the network does" {
+  play(() => {
+    ann = joined("ann")
+    tab = ann.open_tab("/report")
+    describe_lynx(tab)
+    tab.set_network(each(:lost_request(1), :lost_reply(1), :repeat(5s)))
+    tab.click("Send report")
+    wait(45s)
+    expect tab.is_visible("Thank you")
+    expect ann.send(Server.reports.mine()).map(it => it.answers) == [lynx_at_mill]
+  })
+}
+
+test "a report that was left for over a week is refused, and can be thrown away" {
+  play(() => {
+    tab = joined("ann").open_tab("/report")
+    describe_lynx(tab)
+    wait(169h)
+    tab.click("Send report")
+    expect tab.has_text(css("main"), "That was over a week ago")
+    tab.click("Start over")
+    expect tab.is_visible("Which marker is nearest?")
+  })
+}
