@@ -27,6 +27,8 @@
 .own-report { --print-size: 3.5rem; display: flex; flex-wrap: wrap; align-items: center; gap: 1rem }
 .own-report > div { flex: 1 1 12rem }
 .own-report h2 { font-size: 1.2rem }
+.own-report p { margin: 0; font-size: 1rem }
+.own-report button, .confirm-buttons button { min-height: 3.5rem; padding-inline: 1.25rem; font-size: 1rem }
 
 .welcome {
   display: grid;

@@ -1,5 +1,6 @@
 // Who may see what. Queries and mutations get their rows from these functions, and don't test the
 // user themselves.
+import calls
 import server/backend { User }
 import server/private_rows { Private }
 import ./state { Report, State }
@@ -22,4 +23,14 @@ pub fn own_reports(db: State, user: User) -> List<(Int, Report)> {
   }
 
   found
+}
+
+// A walker names a report by its position among their own, so they can't even ask for another's.
+pub fn own_report_number(db: State, user_id: Str, position: Int) -> Int {
+  claim if succeeds {
+    db.reports.row(result) is some(report) and report.owner == user_id
+  }
+
+  numbers = db.reports.all_with_key(it => it.reporter, user_id).keys()
+  numbers.get(position) else fail calls.not_found("You haven't sent that report.")
 }

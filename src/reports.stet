@@ -9,7 +9,7 @@ import ./state { Report, State }
 
 // `position` is its place among this walker's reports. Its number in the survey would tell them how
 // many other people had reported meanwhile.
-pub data OwnReport { key position: Int, answers: Answers, seen_at: Moment }
+pub data OwnReport { key position: Int, answers: Answers, seen_at: Moment, is_withdrawn: Bool }
 
 // Anyone can join, so this keeps one account from burying the ranger in reports.
 const most_in_a_day = 60
@@ -17,8 +17,13 @@ const most_in_a_day = 60
 // The newest comes first.
 export query mine(user: User, db: State) -> List<OwnReport> {
   var listed = List<OwnReport>()
-  for position, (_, report) in access.own_reports(db, user) {
-    listed.push(OwnReport { position, answers: report.answers, seen_at: report.seen_at })
+  for position, (number, report) in access.own_reports(db, user) {
+    listed.push(OwnReport {
+      position,
+      answers: report.answers,
+      seen_at: report.seen_at,
+      is_withdrawn: db.withdrawals.has(number),
+    })
   }
 
   listed.reversed()
@@ -34,7 +39,10 @@ export mutation send(
 ) {
   report = Report { answers, seen_at: tx.now - 1m * minutes_ago, sent_at: tx.now }
   earlier = access.own_reports(db, user)
-  if earlier.any(((_, other)) => is_repeat(report, other)) { return }
+  if earlier.any(((number, other)) => is_repeat(report, other) and not db.withdrawals.has(number)) {
+    return
+  }
+
   if earlier.count(((_, other)) => other.sent_at > tx.now - 24h) >= most_in_a_day {
     fail calls.invalid(
       "You've sent {most_in_a_day} reports in a day. Please send this one tomorrow."
@@ -47,4 +55,10 @@ export mutation send(
 // Someone who never heard that their report arrived will send it again.
 fn is_repeat(report: Report, other: Report) -> Bool {
   report.answers == other.answers and other.seen_at - 2m <= report.seen_at <= other.seen_at + 2m
+}
+
+// A report never changes, so there's nothing that the walker's screen could have missed.
+export mutation withdraw(_user: User, edit db: State, edit tx: Tx, position: Int) {
+  number = access.own_report_number(db, tx.user_id, position)
+  if not db.withdrawals.has(number) { db.withdrawals.insert(number, tx.now) }
 }

@@ -80,3 +80,23 @@ test "a walker's 61st report in a day has to wait" with scenarios {
     ann.send(Server.reports.send(lynx_at_mill, 0))
   })
 }
+
+test "a walker takes a report back, and can send it again" with scenarios, test_tabs {
+  play(() => {
+    (ann, bo) = (joined("ann"), joined("bo"))
+    bo.send(Server.reports.send(lynx_at_mill, 0))
+    ann.send(Server.reports.send(lynx_at_mill, 0))
+    tab = ann.open_tab("/my-reports")
+    tab.click("Take back Lynx at 6 Old Mill")
+    tab.click("Keep it")
+    expect not tab.is_visible("Taken back")
+    tab.click("Take back Lynx at 6 Old Mill")
+    tab.click("Take it back")
+    expect tab.is_visible("Taken back")
+    expect not bo.send(Server.reports.mine())[0].is_withdrawn
+    expect ann.send(Server.reports.withdraw(1)) fails e and e.kind is :not_found
+
+    ann.send(Server.reports.send(lynx_at_mill, 0))
+    expect ann.send(Server.reports.mine()).map(it => it.is_withdrawn) == [false, true]
+  })
+}

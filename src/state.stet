@@ -26,6 +26,9 @@ pub type State {
 
   // By number, counting from 1.
   pub reports: store.Table<Int, Private<Report>, store.InMemory, ReportIndexes> = store.Table(),
+
+  // When a report was taken back, by its number.
+  pub withdrawals: store.Table<Int, Moment> = store.Table(),
 }
 
 pub State is store.Tables
@@ -51,7 +54,7 @@ pub State is saved_state.Stored {
   // This runs after every change, whichever mutation, job or sign-up made it. If a rule is broken,
   // nothing is saved.
   fn rules(before: State, after: State, edit tx: saved_state.Tx) {
-    State { names, reports } = after
+    State { names, reports, withdrawals } = after
     is_ranger = tx.role >= Role.ranger.rank()
 
     only_own_name = names.all_changes(before.names, (member_id, _, _) => member_id == tx.user_id)
@@ -64,5 +67,13 @@ pub State is saved_state.Stored {
     are_intact = reports.all_old_rows(before.reports, _ => false)
     kept_answers = tx.keeps_rule("a report stays just as it was sent", are_intact)
     proved require kept_answers
+
+    are_own_withdrawals = withdrawals.all_changes(before.withdrawals, (number, _, _) => {
+      reports.get(number) is some(report) and report.owner == tx.user_id
+    })
+
+    kept_withdrawals =
+      tx.keeps_rule("only its reporter can take a report back", are_own_withdrawals)
+    proved require kept_withdrawals
   }
 }

@@ -36,3 +36,13 @@ test "a report stays just as it was sent" {
   expect not is_allowed(user_id, role, current => current.reports.put(1, altered))
   expect not is_allowed(user_id, role, current => current.reports.remove(1))
 }
+
+test "only its reporter can take a report back" {
+  expect is_allowed("ann", current => current.withdrawals.put(1, Moment.epoch()))
+  expect not is_allowed("ann", current => current.withdrawals.put(2, Moment.epoch()))
+  expect not is_allowed(
+    "bo",
+    each(0, ranger),
+    current => current.withdrawals.put(1, Moment.epoch()),
+  )
+}

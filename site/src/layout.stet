@@ -2,6 +2,7 @@
 import avatar { Avatar }
 import icons { Icon }
 import router
+import widgets/dialog
 import widgets/menus
 import ../../src/account
 import ./sign_in { SignInAgain }
@@ -38,6 +39,7 @@ pub view Shell(children: view()) in Layout {
     </header>
     children()
   </div>
+  <dialog.ConfirmDialog/>
 }
 
 fn is_at(section: Str) -> Bool { router.segments().first() == section }

@@ -1,5 +1,6 @@
 // What a walker has sent, just as they sent it.
 import locale
+import widgets/dialog
 import ../../src/reports { OwnReport }
 import ./footprints { Footprint }
 import ./layout { Shell }
@@ -23,6 +24,18 @@ view MyReportsScreen() at "/my-reports" in Shell {
 }
 
 view OwnReportCard(report: OwnReport) {
+  fn take_back() {
+    detail = "{report.answers.title()} will no longer be counted. The rangers can still read it."
+    if await dialog.confirm(
+      "Take this report back?",
+      detail,
+      accept: "Take it back",
+      decline: "Keep it",
+    ) {
+      await Server.reports.withdraw(report.position)
+    }
+  }
+
   <li class="card own-report">
     <Footprint species={report.answers.species}/>
     <div>
@@ -30,5 +43,12 @@ view OwnReportCard(report: OwnReport) {
       <p>{report.answers.details()}</p>
       <small class="muted">"Seen {locale.date_time(report.seen_at)}"</small>
     </div>
+    if report.is_withdrawn {
+      <span class="badge">"Taken back"</span>
+    } else {
+      <button aria-label="Take back {report.answers.title()}" on.click={await take_back()}>
+        "Take back"
+      </button>
+    }
   </li>
 }
