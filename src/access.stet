@@ -1,9 +1,12 @@
 // Who may see what. Queries and mutations get their rows from these functions, and don't test the
 // user themselves.
 import calls
-import server/backend { User }
+import server/backend { Staff, User }
 import server/private_rows { Private }
+import ../share/snow_clock { Snowfall }
 import ./state { Report, State }
+
+// ## Walkers
 
 // Returns none if the report is someone else's.
 pub fn own(user: User, stored: Private<Report>) -> read Report? {
@@ -34,3 +37,9 @@ pub fn own_report_number(db: State, user_id: Str, position: Int) -> Int {
   numbers = db.reports.all_with_key(it => it.reporter, user_id).keys()
   numbers.get(position) else fail calls.not_found("You haven't sent that report.")
 }
+
+// ## Rangers
+// Each of these takes a Staff, which the server only gives to an export that a ranger has called.
+
+// The oldest comes first.
+pub fn snowfalls(db: State, _ranger: Staff) -> List<Snowfall> { db.snowfalls.all().values() }

@@ -5,6 +5,7 @@ import server/private_rows { Private }
 import server/saved_state
 import server/store
 import ../share/answers { Answers }
+import ../share/snow_clock { Snowfall }
 import ./roles { Role }
 
 // A form shows the message that follows each `where`.
@@ -29,6 +30,9 @@ pub type State {
 
   // When a report was taken back, by its number.
   pub withdrawals: store.Table<Int, Moment> = store.Table(),
+
+  // By when they began.
+  pub snowfalls: store.Table<Moment, Snowfall> = store.Table(),
 }
 
 pub State is store.Tables
@@ -54,7 +58,7 @@ pub State is saved_state.Stored {
   // This runs after every change, whichever mutation, job or sign-up made it. If a rule is broken,
   // nothing is saved.
   fn rules(before: State, after: State, edit tx: saved_state.Tx) {
-    State { names, reports, withdrawals } = after
+    State { names, reports, withdrawals, snowfalls } = after
     is_ranger = tx.role >= Role.ranger.rank()
 
     only_own_name = names.all_changes(before.names, (member_id, _, _) => member_id == tx.user_id)
@@ -75,5 +79,10 @@ pub State is saved_state.Stored {
     kept_withdrawals =
       tx.keeps_rule("only its reporter can take a report back", are_own_withdrawals)
     proved require kept_withdrawals
+
+    is_survey_untouched = snowfalls.all_changes(before.snowfalls, (_, _, _) => false)
+    kept_survey =
+      tx.keeps_rule("only a ranger can work on the survey", is_ranger or is_survey_untouched)
+    proved require kept_survey
   }
 }

@@ -46,3 +46,9 @@ test "only its reporter can take a report back" {
     current => current.withdrawals.put(1, Moment.epoch()),
   )
 }
+
+test "only a ranger can record a snowfall" {
+  snowfall = Snowfall { began: Moment.epoch() - 2h, stopped: Moment.epoch() }
+  expect is_allowed("bo", ranger, current => current.snowfalls.put(snowfall.began, snowfall))
+  expect not is_allowed("ann", current => current.snowfalls.put(snowfall.began, snowfall))
+}

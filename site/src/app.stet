@@ -10,6 +10,7 @@ import ./people_screen
 import ./report_screen
 import ./reset_screens
 import ./sign_in { Welcome }
+import ./snowfalls_screen
 
 // The page's settings, which an ordinary app leaves as they are.
 const config = site.Config {}
@@ -28,7 +29,9 @@ view ErrorPage(error: CallError) at else in Layout {
     <Welcome/>
   } else {
     <main class="flow narrow">
-      <h1>{error.message}</h1>
+      <h1>
+        if error.kind is :forbidden { "This screen is only for rangers." } else { {error.message} }
+      </h1>
       <a href="/">"Back to the start"</a>
     </main>
   }

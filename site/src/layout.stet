@@ -28,6 +28,11 @@ pub view Shell(children: view()) in Layout {
     <header>
       <a class="brand" href="/"><Icon name={icons.paw_print}/>"Snow Tracks"</a>
       <nav>
+        if @is_ranger {
+          <a href="/snowfalls" aria-current={if is_at("snowfalls") { "page" }}>
+            <Icon name={icons.cloud_snow}/>"Snowfalls"
+          </a>
+        }
         <a href="/report" aria-current={if is_at("report") { "page" }}>
           <Icon name={icons.map_pin_plus}/>"Report"
         </a>
@@ -40,6 +45,14 @@ pub view Shell(children: view()) in Layout {
     children()
   </div>
   <dialog.ConfirmDialog/>
+}
+
+// The ranger's screens show new reports, and other rangers' work, as they come in. A walker's
+// screens don't follow changes, since nobody else can change what's on them.
+pub view RangerShell(children: view()) in Shell {
+  task live { await Server.follow_changes() }
+
+  children()
 }
 
 fn is_at(section: Str) -> Bool { router.segments().first() == section }
