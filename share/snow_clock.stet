@@ -64,3 +64,7 @@ pub fn winter_of(moment: Moment) -> Int {
   day = time.date(moment)
   if day.month >= 7 { day.year } else { day.year - 1 }
 }
+
+pub fn in_winter(snowfalls: [Snowfall], winter: Int) -> List<Snowfall> {
+  snowfalls.filter(fall => winter_of(fall.stopped) == winter)
+}

@@ -7,6 +7,7 @@
   --font-heading: "Iowan Old Style", Charter, Georgia, serif;
 }
 
+main.roomy { width: 100%; max-width: 88rem }
 .cards { display: grid; gap: 0.75rem; padding: 0; list-style: none }
 
 /* A button for a gloved thumb. */
@@ -22,6 +23,7 @@
 .species-unknown { --species: light-dark(#64748b, #a3b1c4) }
 
 .footprint { flex: none; width: var(--print-size, 2.5rem); height: var(--print-size, 2.5rem); color: var(--species) }
+.with-print { --print-size: 1.5rem; display: inline-flex; align-items: center; gap: 0.4rem; vertical-align: middle }
 .wandering-track { width: 100%; max-width: 26rem; height: auto; color: var(--primary-text) }
 
 .own-report { --print-size: 3.5rem; display: flex; flex-wrap: wrap; align-items: center; gap: 1rem }

@@ -43,3 +43,18 @@ pub fn own_report_number(db: State, user_id: Str, position: Int) -> Int {
 
 // The oldest comes first.
 pub fn snowfalls(db: State, _ranger: Staff) -> List<Snowfall> { db.snowfalls.all().values() }
+
+// Looks inside any private row.
+pub fn open<T>(_ranger: Staff, stored: Private<T>) -> read T {
+  from stored
+
+  stored.read(private_rows.read_as(stored.owner)) else panic("a row's owner can read it")
+}
+
+pub fn report_numbers(db: State, _ranger: Staff) -> List<Int> { db.reports.all().keys() }
+
+// Anyone's report, after the id of the walker who sent it.
+pub fn report(db: State, ranger: Staff, number: Int) -> (Text, Report) {
+  stored = db.reports.get(number) else fail calls.not_found("There's no such report.")
+  (stored.owner, open(ranger, stored))
+}

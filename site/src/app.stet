@@ -11,6 +11,7 @@ import ./report_screen
 import ./reset_screens
 import ./sign_in { Welcome }
 import ./snowfalls_screen
+import ./tracks_screen
 
 // The page's settings, which an ordinary app leaves as they are.
 const config = site.Config {}

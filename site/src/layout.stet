@@ -29,6 +29,9 @@ pub view Shell(children: view()) in Layout {
       <a class="brand" href="/"><Icon name={icons.paw_print}/>"Snow Tracks"</a>
       <nav>
         if @is_ranger {
+          <a href="/reports" aria-current={if is_at("reports") { "page" }}>
+            <Icon name={icons.inbox}/>"All reports"
+          </a>
           <a href="/snowfalls" aria-current={if is_at("snowfalls") { "page" }}>
             <Icon name={icons.cloud_snow}/>"Snowfalls"
           </a>

@@ -1,5 +1,26 @@
 // Phrases that several of the ranger's screens use.
 import locale
+import ../../share/snow_clock { Spell }
+import ../../share/track { Standing }
 
 pub fn day(moment: Moment) -> Text { locale.moment_date(moment, :month_and_day) }
 pub fn day_and_time(moment: Moment) -> Text { "{day(moment)}, {locale.moment_time(moment)}" }
+
+pub fn age(made: Spell?) -> Text {
+  spell = made else return "Age unknown"
+  match (spell.since, spell.until) {
+    (none, none) => "Before any recorded snow"
+    (none, some(until)) => "Before {day(until)}"
+    (some(since), none) => "Since {day(since)}"
+    (some(since), some(until)) if day(since) == day(until) => "{day_and_time(since)} to {locale.moment_time(until)}"
+    (some(since), some(until)) => "{day(since)} to {day(until)}"
+  }
+}
+
+pub fn standing(of: Standing) -> Text {
+  match of {
+    :alone => "Counted alone"
+    :unnamed => "Needs a species"
+    :withdrawn => "Taken back"
+  }
+}

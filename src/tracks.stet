@@ -1,0 +1,37 @@
+// Every walker's reports, as the ranger reads them.
+import server/backend { Staff }
+import ../share/snow_clock { Snowfall }
+import ../share/track { Standing, Track }
+import ./access
+import ./account
+import ./state { State }
+
+// The oldest comes first.
+export query list(ranger: Staff, db: State) -> List<Track> {
+  read_each(db, ranger, access.report_numbers(db, ranger))
+}
+
+pub fn read_each(db: State, ranger: Staff, numbers: [Int]) -> List<Track> {
+  snowfalls = access.snowfalls(db, ranger)
+  numbers.map(number => read_one(db, ranger, snowfalls, number))
+}
+
+fn read_one(db: State, ranger: Staff, snowfalls: [Snowfall], number: Int) -> Track {
+  (reporter_id, report) = access.report(db, ranger, number)
+  answers = report.answers
+  that_winter = snow_clock.in_winter(snowfalls, snow_clock.winter_of(report.seen_at))
+  Track {
+    number,
+    reporter: account.name_of(db, reporter_id),
+    answers,
+    seen_at: report.seen_at,
+    age: snow_clock.age_of(that_winter, answers.prints, report.seen_at),
+    standing: standing(db.withdrawals.has(number), answers.species is :unknown),
+  }
+}
+
+table standing(is_withdrawn: Bool, is_unknown: Bool) -> Standing {
+  true | _    => :withdrawn
+  _    | true => :unnamed
+  _    | _    => :alone
+}
