@@ -1,14 +1,15 @@
-// A report as the survey reads it. Only rangers are sent these.
+// A report as the survey reads it, with any correction. Only rangers are sent these.
 import ./answers { Answers }
 import ./snow_clock { Spell }
 
 // `unnamed` is for a report whose species isn't known.
-pub type Standing = alone | unnamed | withdrawn
+pub type Standing = alone | unnamed | set_aside | withdrawn
 
 pub data Track {
   key number: Int,
   reporter: Text,
   answers: Answers,
+  is_corrected: Bool,
   seen_at: Moment,
   age: Spell?,
   standing: Standing,

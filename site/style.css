@@ -8,6 +8,7 @@
 }
 
 main.roomy { width: 100%; max-width: 88rem }
+.field-pairs { display: grid; grid-template-columns: repeat(auto-fit, minmax(max(14rem, 40%), 1fr)); gap: 1rem }
 .cards { display: grid; gap: 0.75rem; padding: 0; list-style: none }
 
 /* A button for a gloved thumb. */

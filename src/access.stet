@@ -4,7 +4,10 @@ import calls
 import server/backend { Staff, User }
 import server/private_rows { Private }
 import ../share/snow_clock { Snowfall }
-import ./state { Report, State }
+import ./state { Correction, Report, State }
+
+// Wraps a row of the ranger's work. No account has this id, so `own` never opens one.
+pub fn for_rangers<T>(take row: T) -> Private<T> { Private("rangers", row) }
 
 // ## Walkers
 
@@ -57,4 +60,9 @@ pub fn report_numbers(db: State, _ranger: Staff) -> List<Int> { db.reports.all()
 pub fn report(db: State, ranger: Staff, number: Int) -> (Text, Report) {
   stored = db.reports.get(number) else fail calls.not_found("There's no such report.")
   (stored.owner, open(ranger, stored))
+}
+
+pub fn correction(db: State, ranger: Staff, number: Int) -> Correction? {
+  stored = try db.corrections.get(number)
+  open(ranger, stored)
 }

@@ -46,6 +46,10 @@ test "a walker can't tell that someone else has reported a track" with scenarios
 }
 
 // List what a lower role may use after `except`, so that a route that's added later is refused too.
+const only_for_rangers = """
+  /_calls/* except /_calls/account/* /_calls/reset/* /_calls/reports/* /_calls/sign_out /_calls/session
+  """
+
 const only_for_admins = """
   /_calls/people/* except /_calls/people/list /_calls/people/invite /_calls/people/withdraw
   /_calls/people/set_disabled
@@ -63,7 +67,7 @@ fn set_up_users(name: Str) -> Customer {
   Customer {
     people: [user],
     staff: [copy admin, copy clerk],  // They may see every user's data.
-    staff_only: ["/_calls/people/*", "/_calls/snowfalls/*", "/_calls/tracks/*"],
+    staff_only: [only_for_rangers],
     refused: [(signed_out, "/_calls/account/my_name"), (clerk, only_for_admins)],
     leavers: [(leaver, admin.new_call(Server.people.set_disabled(leaver_id, true)))],
   }

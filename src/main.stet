@@ -17,7 +17,8 @@ import ./people
 import ./routes
 import ./state { database }
 
-// Only these functions can look inside a private row. One is for its owner, and the other for rangers.
+// Only these functions can look inside a private row. One is for its owner, and the other for
+// rangers.
 claim never uses private_rows.read_as except [access.own, access.open]
 
 fn main() {

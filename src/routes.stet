@@ -3,8 +3,9 @@ import server/backend
 import server/http
 import ./account
 import ./account_mail
-import ./reports
+import ./corrections
 import ./people
+import ./reports
 import ./reset
 import ./snowfalls
 import ./state { database }
@@ -20,8 +21,9 @@ pub fn config() -> http.Config {
 // A file's add_routes serves its queries and mutations.
 pub fn add(edit router: backend.Router) {
   account.add_routes(edit router)
-  reports.add_routes(edit router)
+  corrections.add_routes(edit router)
   people.add_routes(edit router)
+  reports.add_routes(edit router)
   reset.add_routes(edit router)
   snowfalls.add_routes(edit router)
   tracks.add_routes(edit router)

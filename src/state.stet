@@ -21,6 +21,11 @@ pub ReportIndexes is store.Indexes<Int, Private<Report>> {
   fn add_keys(edit self, _number: Int, report: Private<Report>) { @reporter.add(report.owner) }
 }
 
+pub type Note = Text where it.char_count() <= 1_000, "Keep the note to 1,000 characters."
+
+// The survey goes by these answers, in place of the walker's.
+pub data Correction { answers: Answers, is_set_aside: Bool, note: Note }
+
 pub type State {
   // By user id. Show these to others, and not email addresses.
   pub names: store.Table<Text, UserName> = store.Table(),
@@ -33,6 +38,9 @@ pub type State {
 
   // By when they began.
   pub snowfalls: store.Table<Moment, Snowfall> = store.Table(),
+
+  // By the report's number.
+  pub corrections: store.Table<Int, Private<Correction>> = store.Table(),
 }
 
 pub State is store.Tables
@@ -58,7 +66,7 @@ pub State is saved_state.Stored {
   // This runs after every change, whichever mutation, job or sign-up made it. If a rule is broken,
   // nothing is saved.
   fn rules(before: State, after: State, edit tx: saved_state.Tx) {
-    State { names, reports, withdrawals, snowfalls } = after
+    State { names, reports, withdrawals, snowfalls, corrections } = after
     is_ranger = tx.role >= Role.ranger.rank()
 
     only_own_name = names.all_changes(before.names, (member_id, _, _) => member_id == tx.user_id)
@@ -81,6 +89,7 @@ pub State is saved_state.Stored {
     proved require kept_withdrawals
 
     is_survey_untouched = snowfalls.all_changes(before.snowfalls, (_, _, _) => false)
+      and corrections.all_changes(before.corrections, (_, _, _) => false)
     kept_survey =
       tx.keeps_rule("only a ranger can work on the survey", is_ranger or is_survey_untouched)
     proved require kept_survey

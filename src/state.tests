@@ -52,3 +52,10 @@ test "only a ranger can record a snowfall" {
   expect is_allowed("bo", ranger, current => current.snowfalls.put(snowfall.began, snowfall))
   expect not is_allowed("ann", current => current.snowfalls.put(snowfall.began, snowfall))
 }
+
+test "only a ranger can correct a report" {
+  correction =
+    Private("rangers", Correction { answers: lynx_at_mill, is_set_aside: false, note: "" })
+  expect is_allowed("bo", ranger, current => current.corrections.put(1, correction))
+  expect not is_allowed("ann", current => current.corrections.put(1, correction))
+}

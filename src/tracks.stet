@@ -4,6 +4,7 @@ import ../share/snow_clock { Snowfall }
 import ../share/track { Standing, Track }
 import ./access
 import ./account
+import ./corrections { Reading }
 import ./state { State }
 
 // The oldest comes first.
@@ -18,20 +19,22 @@ pub fn read_each(db: State, ranger: Staff, numbers: [Int]) -> List<Track> {
 
 fn read_one(db: State, ranger: Staff, snowfalls: [Snowfall], number: Int) -> Track {
   (reporter_id, report) = access.report(db, ranger, number)
-  answers = report.answers
+  Reading { answers, is_set_aside, .. } = corrections.reading_of(db, ranger, number)
   that_winter = snow_clock.in_winter(snowfalls, snow_clock.winter_of(report.seen_at))
   Track {
     number,
     reporter: account.name_of(db, reporter_id),
     answers,
+    is_corrected: answers != report.answers,
     seen_at: report.seen_at,
     age: snow_clock.age_of(that_winter, answers.prints, report.seen_at),
-    standing: standing(db.withdrawals.has(number), answers.species is :unknown),
+    standing: standing(db.withdrawals.has(number), is_set_aside, answers.species is :unknown),
   }
 }
 
-table standing(is_withdrawn: Bool, is_unknown: Bool) -> Standing {
-  true | _    => :withdrawn
-  _    | true => :unnamed
-  _    | _    => :alone
+table standing(is_withdrawn: Bool, is_set_aside: Bool, is_unknown: Bool) -> Standing {
+  true | _    | _    => :withdrawn
+  _    | true | _    => :set_aside
+  _    | _    | true => :unnamed
+  _    | _    | _    => :alone
 }

@@ -5,6 +5,7 @@ import router
 import site
 import ./layout { Layout, Shell }
 import ./account_screen
+import ./correction_screen
 import ./my_reports_screen
 import ./people_screen
 import ./report_screen

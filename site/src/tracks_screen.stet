@@ -1,7 +1,7 @@
 // Every report that has been sent, in a table.
-import extra/data_table { DataTable }
 import fields
 import locale
+import extra/data_table { DataTable }
 import ../../share/answers { Species }
 import ../../share/track { Track }
 import ../../src/tracks
@@ -21,6 +21,7 @@ data Row {
   seen_at: Moment,
   reporter: Text,
   standing: Text,
+  is_corrected: Bool,
 }
 
 Row is fields.Fields
@@ -37,6 +38,7 @@ fn Row.new(track: Track) -> Row {
     seen_at: track.seen_at,
     reporter: track.reporter,
     standing: wording.standing(track.standing),
+    is_corrected: track.is_corrected,
   }
 }
 
@@ -59,12 +61,28 @@ view TracksScreen() at "/reports" in RangerShell {
   <title>"All reports"</title>
   <main class="flow roomy">
     <header>
-      <hgroup><h1>"All reports"</h1><p>"Everything that walkers have sent."</p></hgroup>
+      <hgroup>
+        <h1>"All reports"</h1>
+        <p>"Everything that walkers have sent. Open a report to correct it."</p>
+      </hgroup>
     </header>
     <DataTable table={@table} label="All reports" empty="Nobody has reported a track yet.">
       view cell(row, field) {
         match field {
-          "species" => <span class="with-print"><Footprint species={row.footprint}/>{row.species}</span>
+          "number" => <a
+            class="row-link"
+            href="/reports/{row.number}"
+            aria-label="Report {row.number}"
+          >
+            "{row.number}"
+          </a>
+          "standing" => {
+            {row.standing}
+            if row.is_corrected { " " <span class="badge">"Corrected"</span> }
+          }
+          "species" => <span class="with-print">
+            <Footprint species={row.footprint}/>{row.species}
+          </span>
           "seen_at" => "{locale.date_time(row.seen_at)}"
           else => "{@table.cell_text(row, field)}"
         }

@@ -12,7 +12,8 @@ pub fn age(made: Spell?) -> Text {
     (none, none) => "Before any recorded snow"
     (none, some(until)) => "Before {day(until)}"
     (some(since), none) => "Since {day(since)}"
-    (some(since), some(until)) if day(since) == day(until) => "{day_and_time(since)} to {locale.moment_time(until)}"
+    (some(since), some(until)) if day(since) == day(until) =>
+      "{day_and_time(since)} to {locale.moment_time(until)}"
     (some(since), some(until)) => "{day(since)} to {day(until)}"
   }
 }
@@ -21,6 +22,7 @@ pub fn standing(of: Standing) -> Text {
   match of {
     :alone => "Counted alone"
     :unnamed => "Needs a species"
+    :set_aside => "Set aside"
     :withdrawn => "Taken back"
   }
 }
