@@ -1,9 +1,13 @@
 // A report as the survey reads it, with any correction. Only rangers are sent these.
-import ./answers { Answers }
+import ./answers { Answers, Species }
 import ./snow_clock { Spell }
 
-// `unnamed` is for a report whose species isn't known.
-pub type Standing = alone | unnamed | set_aside | withdrawn
+pub data Trail { species: Species, number: Int }
+
+pub fn Trail.name(self) -> Text { "{@species.label} trail {@number}" }
+
+// Only the first two are counted. `unnamed` is for a report whose species isn't known.
+pub type Standing = alone | in_trail(Trail) | unnamed | set_aside | withdrawn
 
 pub data Track {
   key number: Int,

@@ -4,10 +4,15 @@ import calls
 import server/backend { Staff, User }
 import server/private_rows { Private }
 import ../share/snow_clock { Snowfall }
-import ./state { Correction, Report, State }
+import ../share/track { Trail }
+import ./state { Correction, Membership, Report, State }
 
 // Wraps a row of the ranger's work. No account has this id, so `own` never opens one.
 pub fn for_rangers<T>(take row: T) -> Private<T> { Private("rangers", row) }
+
+pub fn membership_of(trail: Trail) -> Private<Membership> {
+  for_rangers(Membership { species: trail.species, trail_number: trail.number })
+}
 
 // ## Walkers
 
@@ -65,4 +70,16 @@ pub fn report(db: State, ranger: Staff, number: Int) -> (Text, Report) {
 pub fn correction(db: State, ranger: Staff, number: Int) -> Correction? {
   stored = try db.corrections.get(number)
   open(ranger, stored)
+}
+
+// By the report's number.
+pub fn memberships(db: State, ranger: Staff) -> Map<Int, Trail> {
+  var trails = Map<Int, Trail>()
+  for row in db.memberships.all() {
+    stored = row.value()
+    Membership { species, trail_number } = open(ranger, stored)
+    trails[row.key()] = Trail { species, number: trail_number }
+  }
+
+  trails
 }

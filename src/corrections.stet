@@ -27,6 +27,9 @@ export mutation save(ranger: Staff, edit db: State, number: Int, change: Edit<Re
   reading = change.over(previous)
   Reading { answers, is_set_aside, note } = reading
   db.corrections.put(number, access.for_rangers(Correction { answers, is_set_aside, note }))
+
+  // A trail is of one species, and has only reports that count.
+  if is_set_aside or answers.species != previous.answers.species { db.memberships.remove(number) }
   reading
 }
 

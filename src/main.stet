@@ -17,9 +17,8 @@ import ./people
 import ./routes
 import ./state { database }
 
-// Only these functions can look inside a private row. One is for its owner, and the other for
-// rangers.
-claim never uses private_rows.read_as except [access.own, access.open]
+// A private row can only be opened for its owner, for a ranger, or to check a rule.
+claim never uses private_rows.read_as except [access.own, access.open, state.State.fits_its_trail]
 
 fn main() {
   system.private_file_modes()  // so that this machine's other users can't read what it saves

@@ -9,7 +9,9 @@ import ./reports
 import ./reset
 import ./snowfalls
 import ./state { database }
+import ./survey
 import ./tracks
+import ./trails
 
 // To keep one user from filling the server, add `calls_per_tenant` (`stet doc OVERLOAD`).
 pub fn config() -> http.Config {
@@ -26,7 +28,9 @@ pub fn add(edit router: backend.Router) {
   reports.add_routes(edit router)
   reset.add_routes(edit router)
   snowfalls.add_routes(edit router)
+  survey.add_routes(edit router)
   tracks.add_routes(edit router)
+  trails.add_routes(edit router)
   backend.add_sign_out(edit router, database)
   router.background(() => account_mail.send_codes(database))
   router.background(() => account_mail.send_links(database))

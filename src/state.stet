@@ -4,7 +4,7 @@ import server/members
 import server/private_rows { Private }
 import server/saved_state
 import server/store
-import ../share/answers { Answers }
+import ../share/answers { Answers, Species }
 import ../share/snow_clock { Snowfall }
 import ./roles { Role }
 
@@ -26,6 +26,9 @@ pub type Note = Text where it.char_count() <= 1_000, "Keep the note to 1,000 cha
 // The survey goes by these answers, in place of the walker's.
 pub data Correction { answers: Answers, is_set_aside: Bool, note: Note }
 
+// Says that a report is in a trail.
+pub data Membership { species: Species, trail_number: Int }
+
 pub type State {
   // By user id. Show these to others, and not email addresses.
   pub names: store.Table<Text, UserName> = store.Table(),
@@ -41,6 +44,9 @@ pub type State {
 
   // By the report's number.
   pub corrections: store.Table<Int, Private<Correction>> = store.Table(),
+
+  // By the report's number too, so a report can't be in two trails.
+  pub memberships: store.Table<Int, Private<Membership>> = store.Table(),
 }
 
 pub State is store.Tables
@@ -66,7 +72,7 @@ pub State is saved_state.Stored {
   // This runs after every change, whichever mutation, job or sign-up made it. If a rule is broken,
   // nothing is saved.
   fn rules(before: State, after: State, edit tx: saved_state.Tx) {
-    State { names, reports, withdrawals, snowfalls, corrections } = after
+    State { names, reports, withdrawals, snowfalls, corrections, memberships } = after
     is_ranger = tx.role >= Role.ranger.rank()
 
     only_own_name = names.all_changes(before.names, (member_id, _, _) => member_id == tx.user_id)
@@ -90,8 +96,36 @@ pub State is saved_state.Stored {
 
     is_survey_untouched = snowfalls.all_changes(before.snowfalls, (_, _, _) => false)
       and corrections.all_changes(before.corrections, (_, _, _) => false)
+      and memberships.all_changes(before.memberships, (_, _, _) => false)
     kept_survey =
       tx.keeps_rule("only a ranger can work on the survey", is_ranger or is_survey_untouched)
     proved require kept_survey
   }
+
+  fn invariants(before: State, after: State, edit checks: saved_state.Checks) {
+    State { corrections, memberships, .. } = after
+    all_fit = memberships.all_changes(
+      before.memberships,
+      (number, _, _) => after.fits_its_trail(number),
+    )
+      and corrections.all_changes(
+        before.corrections,
+        (number, _, _) => after.fits_its_trail(number),
+      )
+    checks.guard_rule("a trail's reports are of its species, and aren't set aside", all_fit)
+  }
+}
+
+pub fn State.fits_its_trail(self, number: Int) -> Bool {
+  membership = @memberships.get(number) else return true
+  report = @reports.get(number) else return false
+  species = inside(membership).species
+  correction = @corrections.get(number) else return inside(report).answers.species == species
+  inside(correction).answers.species == species and not inside(correction).is_set_aside
+}
+
+fn inside<T>(stored: Private<T>) -> read T {
+  from stored
+
+  stored.read(private_rows.read_as(stored.owner)) else panic("a row's owner can read it")
 }

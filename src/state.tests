@@ -59,3 +59,24 @@ test "only a ranger can correct a report" {
   expect is_allowed("bo", ranger, current => current.corrections.put(1, correction))
   expect not is_allowed("ann", current => current.corrections.put(1, correction))
 }
+
+fn put_in_trail(edit current: State, number: Int, species: Species) {
+  current.memberships.put(number, Private("rangers", Membership { species, trail_number: 1 }))
+}
+
+test "only a ranger can put a report in a trail" {
+  expect is_allowed("bo", ranger, current => put_in_trail(edit current, 1, :lynx))
+  expect not is_allowed("ann", current => put_in_trail(edit current, 1, :lynx))
+}
+
+test "a trail's reports are of its species, and aren't set aside" {
+  expect not is_allowed("bo", ranger, current => put_in_trail(edit current, 1, :fox))
+  expect not is_allowed("bo", ranger, current => put_in_trail(edit current, 2, :lynx))
+
+  (species, is_set_aside) = each((Species.fox, false), (Species.lynx, true))
+  correction = Correction { answers: Answers { ..lynx_at_mill, species }, is_set_aside, note: "" }
+  expect not is_allowed("bo", ranger, current => {
+    put_in_trail(edit current, 1, :lynx)
+    current.corrections.put(1, Private("rangers", correction))
+  })
+}

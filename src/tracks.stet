@@ -1,11 +1,12 @@
 // Every walker's reports, as the ranger reads them.
 import server/backend { Staff }
 import ../share/snow_clock { Snowfall }
-import ../share/track { Standing, Track }
+import ../share/track { Standing, Track, Trail }
 import ./access
 import ./account
 import ./corrections { Reading }
 import ./state { State }
+import ./trails
 
 // The oldest comes first.
 export query list(ranger: Staff, db: State) -> List<Track> {
@@ -14,10 +15,11 @@ export query list(ranger: Staff, db: State) -> List<Track> {
 
 pub fn read_each(db: State, ranger: Staff, numbers: [Int]) -> List<Track> {
   snowfalls = access.snowfalls(db, ranger)
-  numbers.map(number => read_one(db, ranger, snowfalls, number))
+  trail_of = trails.by_report(db, ranger)
+  numbers.map(number => read_one(db, ranger, snowfalls, number, trail_of.get(number)))
 }
 
-fn read_one(db: State, ranger: Staff, snowfalls: [Snowfall], number: Int) -> Track {
+fn read_one(db: State, ranger: Staff, snowfalls: [Snowfall], number: Int, trail: Trail?) -> Track {
   (reporter_id, report) = access.report(db, ranger, number)
   Reading { answers, is_set_aside, .. } = corrections.reading_of(db, ranger, number)
   that_winter = snow_clock.in_winter(snowfalls, snow_clock.winter_of(report.seen_at))
@@ -28,13 +30,18 @@ fn read_one(db: State, ranger: Staff, snowfalls: [Snowfall], number: Int) -> Tra
     is_corrected: answers != report.answers,
     seen_at: report.seen_at,
     age: snow_clock.age_of(that_winter, answers.prints, report.seen_at),
-    standing: standing(db.withdrawals.has(number), is_set_aside, answers.species is :unknown),
+    standing: standing(
+      db.withdrawals.has(number),
+      is_set_aside,
+      answers.species is :unknown,
+      trail,
+    ),
   }
 }
 
-table standing(is_withdrawn: Bool, is_set_aside: Bool, is_unknown: Bool) -> Standing {
-  true | _    | _    => :withdrawn
-  _    | true | _    => :set_aside
-  _    | _    | true => :unnamed
-  _    | _    | _    => :alone
+fn standing(is_withdrawn: Bool, is_set_aside: Bool, is_unknown: Bool, trail: Trail?) -> Standing {
+  if is_withdrawn { return :withdrawn }
+  if is_set_aside { return :set_aside }
+  if is_unknown { return :unnamed }
+  if trail is some(its_trail) { :in_trail(its_trail) } else { :alone }
 }

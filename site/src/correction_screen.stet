@@ -64,6 +64,9 @@ view CorrectionForm(comparison: Comparison) {
       "Set it aside, so that it isn't counted"
     </label>
     <label>"Note for rangers" <textarea value={edit @draft.note}></textarea></label>
+    if comparison.track.standing is :in_trail(trail) {
+      <p class="muted">"If you change its species or set it aside, it leaves {trail.name()}."</p>
+    }
     <footer>
       <button
         type="button"

@@ -21,6 +21,7 @@ pub fn age(made: Spell?) -> Text {
 pub fn standing(of: Standing) -> Text {
   match of {
     :alone => "Counted alone"
+    :in_trail(trail) => trail.name()
     :unnamed => "Needs a species"
     :set_aside => "Set aside"
     :withdrawn => "Taken back"

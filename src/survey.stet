@@ -1,0 +1,35 @@
+// One winter's survey, which is all that the ranger's main screen shows.
+import server/backend { Now, Staff }
+import ../share/animals { Animal }
+import ../share/snow_clock { Snowfall }
+import ../share/track { Track }
+import ./access
+import ./state { State }
+import ./tracks
+
+pub data Survey {
+  winter: Int,
+  winters: List<Int>,
+  snowfalls: List<Snowfall>,
+  animals: List<Animal>,
+  unnamed: List<Track>,
+}
+
+// With no winter chosen, it's the present one.
+export query of_winter(ranger: Staff, db: State, now: Now, chosen: Int?) -> Survey {
+  winter = chosen else snow_clock.winter_of(now)
+  all = tracks.list(ranger, db)
+  found = all.filter(track => track.winter() == winter)
+  var winters: List<Int> = [snow_clock.winter_of(now)]
+  for track in all {
+    if not winters.has(track.winter()) { winters.push(track.winter()) }
+  }
+
+  Survey {
+    winter,
+    winters: winters.sorted(),
+    snowfalls: snow_clock.in_winter(access.snowfalls(db, ranger), winter),
+    animals: animals.from_tracks(found),
+    unnamed: found.filter(track => track.standing is :unnamed),
+  }
+}
