@@ -41,6 +41,12 @@ spec fn is_outside(spell: Spell, moment: Moment) -> Bool {
     or (spell.until is some(until) and until <= moment)
 }
 
+// There's one more spell than there are snowfalls. The oldest has to come first.
+pub fn spells(snowfalls: [Snowfall]) -> List<Spell> {
+  first = Spell { since: none, until: snowfalls.first()?.stopped }
+  [first] + snowfalls.map(fall => spell_at(snowfalls, fall.stopped))
+}
+
 // The spell in which prints were made. Snowed-in prints are taken to be from just before the
 // latest snow, since two snowfalls would have buried them. If no snow had fallen, they have no age.
 pub fn age_of(snowfalls: [Snowfall], prints: Prints, seen_at: Moment) -> Spell? {

@@ -3,6 +3,7 @@
 import calls { CallError }
 import router
 import site
+import ../../src/account
 import ./layout { Layout, Shell }
 import ./account_screen
 import ./correction_screen
@@ -12,13 +13,20 @@ import ./report_screen
 import ./reset_screens
 import ./sign_in { Welcome }
 import ./snowfalls_screen
+import ./survey_screen
 import ./tracks_screen
 
 // The page's settings, which an ordinary app leaves as they are.
 const config = site.Config {}
 
 view Home() at "/" in Shell {
-  task go_to_first_screen { router.replace("/report") }
+  live is_ranger = await Server.account.is_ranger()
+
+  task go_to_first_screen {
+    restart on @is_ranger
+
+    if @is_ranger { router.replace("/survey") } else { router.replace("/report") }
+  }
 
   <main></main>
 }

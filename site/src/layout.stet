@@ -30,19 +30,12 @@ pub view Shell(children: view()) in Layout {
       <a class="brand" href="/"><Icon name={icons.paw_print}/>"Snow Tracks"</a>
       <nav>
         if @is_ranger {
-          <a href="/reports" aria-current={if is_at("reports") { "page" }}>
-            <Icon name={icons.inbox}/>"All reports"
-          </a>
-          <a href="/snowfalls" aria-current={if is_at("snowfalls") { "page" }}>
-            <Icon name={icons.cloud_snow}/>"Snowfalls"
-          </a>
+          <NavLink section="survey"><Icon name={icons.map}/>"Survey"</NavLink>
+          <NavLink section="reports"><Icon name={icons.inbox}/>"All reports"</NavLink>
+          <NavLink section="snowfalls"><Icon name={icons.cloud_snow}/>"Snowfalls"</NavLink>
         }
-        <a href="/report" aria-current={if is_at("report") { "page" }}>
-          <Icon name={icons.map_pin_plus}/>"Report"
-        </a>
-        <a href="/my-reports" aria-current={if is_at("my-reports") { "page" }}>
-          <Icon name={icons.notebook_text}/>"My reports"
-        </a>
+        <NavLink section="report"><Icon name={icons.map_pin_plus}/>"New report"</NavLink>
+        <NavLink section="my-reports"><Icon name={icons.notebook_text}/>"My reports"</NavLink>
       </nav>
       <div class="row"><AccountMenu name={@name} is_ranger={@is_ranger}/></div>
     </header>
@@ -60,7 +53,11 @@ pub view RangerShell(children: view()) in Shell {
   children()
 }
 
-fn is_at(section: Str) -> Bool { router.segments().first() == section }
+view NavLink(section: Str, children: view()) {
+  <a href="/{section}" aria-current={if router.segments().first() == section { "page" }}>
+    children()
+  </a>
+}
 
 view AccountMenu(name: Str, is_ranger: Bool) {
   <menus.Menu aria-label="Account" class="ghost">

@@ -1,7 +1,7 @@
 // Phrases that several of the ranger's screens use.
 import locale
 import ../../share/snow_clock { Spell }
-import ../../share/track { Standing }
+import ../../share/track { Standing, Track }
 
 pub fn day(moment: Moment) -> Text { locale.moment_date(moment, :month_and_day) }
 pub fn day_and_time(moment: Moment) -> Text { "{day(moment)}, {locale.moment_time(moment)}" }
@@ -17,6 +17,17 @@ pub fn age(made: Spell?) -> Text {
     (some(since), some(until)) => "{day(since)} to {day(until)}"
   }
 }
+
+pub fn ages(tracks: [Track]) -> Text {
+  var different = List<Text>()
+  for track in tracks {
+    if not different.has(age(track.age)) { different.push(age(track.age)) }
+  }
+
+  different.join(" · ")
+}
+
+pub fn reports(count: Int) -> Text { count.with_noun("report", "reports") }
 
 pub fn standing(of: Standing) -> Text {
   match of {

@@ -1,0 +1,80 @@
+// The ranger's main screen, where she joins reports and watches the count.
+import icons { Icon }
+import widgets/relative_time { RelativeTime }
+import ../../share/answers { Species }
+import ../../share/snow_clock
+import ../../share/track { Track }
+import ../../src/survey { Survey }
+import ./counts { Counts, SnowClock }
+import ./layout { RangerShell }
+import ./scope { Scope }
+import ./workbench { Pile, Workbench }
+
+// The filters are in the address, so they're still set when she comes back from a report.
+view SurveyScreen(
+  winter: Int? = none,
+  edit species: Species? = none,
+  edit spell: Int? = none,
+  edit pile: Pile = :single,
+) at "/survey" in RangerShell {
+  live found = await Server.survey.of_winter(winter)
+  live spells = snow_clock.spells(@found.snowfalls)
+  live in_view = Scope {
+    species: @species,
+    spell: if @spell is some(position) { @spells.get(position) } else { none },
+  }
+
+  <title>"Survey"</title>
+  <main class="flow roomy">
+    <SurveyHeader found={@found}/>
+    <div class="card overview">
+      <Counts animals={@found.animals} in_view={@in_view} on.choose={@species = value}/>
+      <SnowClock
+        spells={@spells}
+        animals={@found.animals}
+        in_view={@in_view}
+        on.choose={@spell = value}
+      />
+    </div>
+    if not @found.unnamed.is_empty() { <Unnamed tracks={@found.unnamed}/> }
+    <div class="desk">
+      <Workbench found={@found} in_view={@in_view} pile={edit @pile}/>
+    </div>
+  </main>
+}
+
+fn winter_name(winter: Int) -> Text { "Winter {winter}–{((winter % 100 + 1) % 100).zero_pad(2)}" }
+
+view SurveyHeader(found: Survey) {
+  <header>
+    <hgroup>
+      <h1>"Rime Valley, {winter_name(found.winter)}"</h1>
+      <p>
+        if found.snowfalls.last() is some(latest) {
+          "The last snow stopped " <RelativeTime at={latest.stopped} is_past={true}/> ". "
+        } else {
+          "No snowfall is recorded yet. "
+        }
+        "Only rangers can see this."
+      </p>
+    </hgroup>
+    for other in found.winters if other != found.winter {
+      <a class="button ghost" href="/survey?winter={other}">{winter_name(other)}</a>
+    }
+    <a class="button" href="/snowfalls"><Icon name={icons.snowflake}/>"Record a snowfall"</a>
+  </header>
+}
+
+view Unnamed(tracks: [Track]) {
+  <p class="alert warning">
+    <span>
+      "Not counted until you name the species: "
+      for i, track in tracks {
+        if i > 0 { ", " }
+        <a href="/reports/{track.number}">
+          "report {track.number} at {track.answers.marker.title}"
+        </a>
+      }
+    </span>
+  </p>
+}

@@ -1,0 +1,80 @@
+// The lists that the ranger works through, and joining by hand.
+import calls
+import widgets/tabs
+import ../../share/animals { Animal }
+import ../../src/survey { Survey }
+import ../../src/trails
+import ./animal_card { AnimalCard, announce_join }
+import ./scope { Scope }
+
+pub table Pile | label: Str       | if_empty: Str {
+  trails       | "Trails"         | "No reports have been joined here yet."
+  single       | "Single reports" | "There are no single reports here."
+}
+
+pub view Workbench(found: Survey, in_view: Scope, edit pile: Pile) {
+  live newest_first = found.animals.filter(animal => in_view.has(animal)).reversed()
+
+  // Ticks last through a change of tab, so that a single report can be joined to a trail.
+  var ticked = Set<Int>()
+  live chosen = found.animals.filter(animal => @ticked.has(animal.id()))
+
+  fn size_of(which: Pile) -> Int { @newest_first.count(animal => pile_of(animal) == which) }
+
+  <div class="stack">
+    <tabs.Tabs
+      id="piles"
+      aria-label="Lists"
+      items={Pile.all}
+      selected={@pile}
+      on.select={@pile = value}
+    >
+      view label(which) { "{which.label} ({size_of(which)})" }
+    </tabs.Tabs>
+    <tabs.Panel id="piles">
+      if size_of(@pile) == 0 { <p class="empty">{@pile.if_empty}</p> }
+      <ul class="cards" tabindex="-1">
+        for animal in @newest_first if pile_of(animal) == @pile key animal.id() {
+          <AnimalCard
+            animal={animal}
+            is_ticked={@ticked.has(animal.id())}
+            on.tick={
+              if value {
+                _ = @ticked.add(animal.id())
+              } else {
+                _ = @ticked.swap_remove(animal.id())
+              }
+            }
+          />
+        }
+      </ul>
+    </tabs.Panel>
+    if not @chosen.is_empty() { <JoinBar parts={@chosen} on.done={@ticked = Set()}/> }
+  </div>
+}
+
+fn pile_of(animal: Animal) -> Pile {
+  if animal.trail is none { :single } else { :trails }
+}
+
+view JoinBar(parts: List<Animal>, on.done) {
+  live decision = calls.deciding_on(parts)
+  live refusal = animals.why_not_one(parts)
+
+  fn join() {
+    count = parts.size
+    announce_join(await Server.trails.join(@decision.seen), count)
+    await on.done()
+  }
+
+  <div class="card join-bar">
+    <p role="status">
+      <b>"{parts.size} chosen. "</b>
+      if @refusal is some(reason) { {reason} }
+    </p>
+    <button class="ghost" on.click={on.done()}>"Clear"</button>
+    <button class="primary" disabled={@refusal is not none} on.click={await join()}>
+      "Join the chosen"
+    </button>
+  </div>
+}
