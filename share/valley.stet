@@ -2,6 +2,7 @@
 
 pub const map_width = 800
 pub const map_height = 640
+pub const meters_per_unit = 5
 
 // `x` and `y` are a marker's place on the map, east and south of its top left corner.
 pub table Marker | number: Int | title: Str      | x: Int | y: Int {

@@ -1,6 +1,7 @@
 // One winter's survey, which is all that the ranger's main screen shows.
 import server/backend { Now, Staff }
 import ../share/animals { Animal }
+import ../share/matching
 import ../share/snow_clock { Snowfall }
 import ../share/track { Track }
 import ./access
@@ -13,6 +14,9 @@ pub data Survey {
   snowfalls: List<Snowfall>,
   animals: List<Animal>,
   unnamed: List<Track>,
+
+  // Each has the ids of animals that look like one.
+  suggestions: List<List<Int>>,
 }
 
 // With no winter chosen, it's the present one.
@@ -20,6 +24,7 @@ export query of_winter(ranger: Staff, db: State, now: Now, chosen: Int?) -> Surv
   winter = chosen else snow_clock.winter_of(now)
   all = tracks.list(ranger, db)
   found = all.filter(track => track.winter() == winter)
+  counted = animals.from_tracks(found)
   var winters: List<Int> = [snow_clock.winter_of(now)]
   for track in all {
     if not winters.has(track.winter()) { winters.push(track.winter()) }
@@ -29,7 +34,8 @@ export query of_winter(ranger: Staff, db: State, now: Now, chosen: Int?) -> Surv
     winter,
     winters: winters.sorted(),
     snowfalls: snow_clock.in_winter(access.snowfalls(db, ranger), winter),
-    animals: animals.from_tracks(found),
+    animals: counted,
     unnamed: found.filter(track => track.standing is :unnamed),
+    suggestions: matching.suggest(counted).map(group => group.map(animal => animal.id())),
   }
 }
