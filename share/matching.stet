@@ -49,6 +49,7 @@ pub fn agree(a: Track, b: Track) -> Bool {
 
 // Whether two reports mustn't be offered together, even if others link them.
 fn clash(a: Track, b: Track) -> Bool {
+  if a.separations.any(id => b.separations.has(id)) { return true }
   a.age == b.age and turn(a.answers.heading, b.answers.heading) > 90
 }
 

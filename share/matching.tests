@@ -72,6 +72,12 @@ test "an unsure walker doesn't link two animals that went opposite ways" {
   expect offered([east, track(:old_mill, :unknown), west, west]) == [[1, 2], [3, 4]]
 }
 
+test "a third report doesn't bring together two that were kept apart" {
+  lynx = track(:old_mill, :east)
+  kept_apart = Track { ..lynx, separations: ["a"] }
+  expect offered([kept_apart, kept_apart, lynx]) == [[1, 3]]
+}
+
 test "no report is offered twice, and no two that agree are both left out" (
   sightings: List<(Marker, Heading)>,
 ) {

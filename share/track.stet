@@ -17,6 +17,9 @@ pub data Track {
   seen_at: Moment,
   age: Spell?,
   standing: Standing,
+
+  // Two tracks that share one of these ids have been kept apart by the ranger.
+  separations: List<Text> = [],
 }
 
 pub fn Track.winter(self) -> Int { snow_clock.winter_of(@seen_at) }

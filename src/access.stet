@@ -83,3 +83,14 @@ pub fn memberships(db: State, ranger: Staff) -> Map<Int, Trail> {
 
   trails
 }
+
+// The numbers of the reports in each separation, by its id.
+pub fn separations(db: State, ranger: Staff) -> Map<Text, List<Int>> {
+  var found = Map<Text, List<Int>>()
+  for row in db.separations.all() {
+    stored = row.value()
+    found[row.key()] = open(ranger, stored).numbers
+  }
+
+  found
+}

@@ -29,6 +29,9 @@ pub data Correction { answers: Answers, is_set_aside: Bool, note: Note }
 // Says that a report is in a trail.
 pub data Membership { species: Species, trail_number: Int }
 
+// The ranger has said that these reports aren't all one animal, so they aren't offered as one.
+pub data Separation { numbers: List<Int> }
+
 pub type State {
   // By user id. Show these to others, and not email addresses.
   pub names: store.Table<Text, UserName> = store.Table(),
@@ -47,6 +50,9 @@ pub type State {
 
   // By the report's number too, so a report can't be in two trails.
   pub memberships: store.Table<Int, Private<Membership>> = store.Table(),
+
+  // By an id of their own.
+  pub separations: store.Table<Text, Private<Separation>> = store.Table(),
 }
 
 pub State is store.Tables
@@ -72,7 +78,7 @@ pub State is saved_state.Stored {
   // This runs after every change, whichever mutation, job or sign-up made it. If a rule is broken,
   // nothing is saved.
   fn rules(before: State, after: State, edit tx: saved_state.Tx) {
-    State { names, reports, withdrawals, snowfalls, corrections, memberships } = after
+    State { names, reports, withdrawals, snowfalls, corrections, memberships, separations } = after
     is_ranger = tx.role >= Role.ranger.rank()
 
     only_own_name = names.all_changes(before.names, (member_id, _, _) => member_id == tx.user_id)
@@ -97,6 +103,7 @@ pub State is saved_state.Stored {
     is_survey_untouched = snowfalls.all_changes(before.snowfalls, (_, _, _) => false)
       and corrections.all_changes(before.corrections, (_, _, _) => false)
       and memberships.all_changes(before.memberships, (_, _, _) => false)
+      and separations.all_changes(before.separations, (_, _, _) => false)
     kept_survey =
       tx.keeps_rule("only a ranger can work on the survey", is_ranger or is_survey_untouched)
     proved require kept_survey

@@ -80,3 +80,9 @@ test "a trail's reports are of its species, and aren't set aside" {
     current.corrections.put(1, Private("rangers", correction))
   })
 }
+
+test "only a ranger can keep reports apart" {
+  separation = Private("rangers", Separation { numbers: [1, 2] })
+  expect is_allowed("bo", ranger, current => current.separations.put("a", separation))
+  expect not is_allowed("ann", current => current.separations.put("a", separation))
+}

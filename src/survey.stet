@@ -8,6 +8,8 @@ import ./access
 import ./state { State }
 import ./tracks
 
+pub data Separation { key id: Text, numbers: List<Int> }
+
 pub data Survey {
   winter: Int,
   winters: List<Int>,
@@ -17,6 +19,7 @@ pub data Survey {
 
   // Each has the ids of animals that look like one.
   suggestions: List<List<Int>>,
+  separations: List<Separation>,
 }
 
 // With no winter chosen, it's the present one.
@@ -37,5 +40,22 @@ export query of_winter(ranger: Staff, db: State, now: Now, chosen: Int?) -> Surv
     animals: counted,
     unnamed: found.filter(track => track.standing is :unnamed),
     suggestions: matching.suggest(counted).map(group => group.map(animal => animal.id())),
+    separations: separations_among(counted),
   }
+}
+
+// This leaves out a separation whose reports have since been joined, or no longer count.
+fn separations_among(counted: [Animal]) -> List<Separation> {
+  var numbers = Map<Text, List<Int>>(), animal_ids = Map<Text, Set<Int>>()
+  for animal in counted {
+    for track in animal.tracks {
+      for id in track.separations {
+        numbers.get_or_insert(id, []).push(track.number)
+        _ = animal_ids.get_or_insert(id, Set()).add(animal.id())
+      }
+    }
+  }
+
+  numbers.retain((id, _) => animal_ids.get(id)?.size != 1)
+  numbers.map((id, kept_apart) => Separation { id, numbers: kept_apart })
 }

@@ -13,16 +13,31 @@ export query list(ranger: Staff, db: State) -> List<Track> {
   read_each(db, ranger, access.report_numbers(db, ranger))
 }
 
-pub fn read_each(db: State, ranger: Staff, numbers: [Int]) -> List<Track> {
-  snowfalls = access.snowfalls(db, ranger)
-  trail_of = trails.by_report(db, ranger)
-  numbers.map(number => read_one(db, ranger, snowfalls, number, trail_of.get(number)))
+// The ranger's work, which is read once for any number of reports. The maps go by their numbers.
+data Workings {
+  snowfalls: List<Snowfall>,
+  trails: Map<Int, Trail>,
+  separations: Map<Int, List<Text>> = Map(),
 }
 
-fn read_one(db: State, ranger: Staff, snowfalls: [Snowfall], number: Int, trail: Trail?) -> Track {
+pub fn read_each(db: State, ranger: Staff, numbers: [Int]) -> List<Track> {
+  var workings = Workings {
+    snowfalls: access.snowfalls(db, ranger),
+    trails: trails.by_report(db, ranger),
+  }
+
+  for id, kept_apart in access.separations(db, ranger) {
+    for number in kept_apart { workings.separations.get_or_insert(number, []).push(id) }
+  }
+
+  numbers.map(number => read_one(db, ranger, workings, number))
+}
+
+fn read_one(db: State, ranger: Staff, workings: Workings, number: Int) -> Track {
   (reporter_id, report) = access.report(db, ranger, number)
   Reading { answers, is_set_aside, .. } = corrections.reading_of(db, ranger, number)
-  that_winter = snow_clock.in_winter(snowfalls, snow_clock.winter_of(report.seen_at))
+  that_winter = snow_clock.in_winter(workings.snowfalls, snow_clock.winter_of(report.seen_at))
+  trail = workings.trails.get(number)
   Track {
     number,
     reporter: account.name_of(db, reporter_id),
@@ -36,6 +51,7 @@ fn read_one(db: State, ranger: Staff, snowfalls: [Snowfall], number: Int, trail:
       answers.species is :unknown,
       trail,
     ),
+    separations: workings.separations.get(number) else [],
   }
 }
 

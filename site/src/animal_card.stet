@@ -4,6 +4,7 @@ import icons { Icon }
 import widgets/dialog
 import widgets/toasts
 import ../../share/animals { Animal }
+import ../../share/matching
 import ../../share/track { Track, Trail }
 import ../../src/trails
 import ./footprints { Footprint }
@@ -74,7 +75,9 @@ pub view TracksCard(title: Str, tracks: [Track], controls: view(), beside: view(
       <div class="row">controls()</div>
     </div>
     <ul>
-      for track in tracks { <li><TrackLine track={track}/>beside(track)</li> }
+      for track in matching.in_travel_order(tracks) {
+        <li><TrackLine track={track}/>beside(track)</li>
+      }
     </ul>
   </li>
 }

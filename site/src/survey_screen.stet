@@ -15,7 +15,7 @@ view SurveyScreen(
   winter: Int? = none,
   edit species: Species? = none,
   edit spell: Int? = none,
-  edit pile: Pile = :single,
+  edit pile: Pile = :suggested,
 ) at "/survey" in RangerShell {
   live found = await Server.survey.of_winter(winter)
   live spells = snow_clock.spells(@found.snowfalls)

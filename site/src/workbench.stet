@@ -2,24 +2,32 @@
 import calls
 import widgets/tabs
 import ../../share/animals { Animal }
+import ../../share/matching
 import ../../src/survey { Survey }
 import ../../src/trails
 import ./animal_card { AnimalCard, announce_join }
 import ./scope { Scope }
+import ./suggestions { KeptApart, SuggestionCard }
 
-pub table Pile | label: Str       | if_empty: Str {
-  trails       | "Trails"         | "No reports have been joined here yet."
-  single       | "Single reports" | "There are no single reports here."
+pub table Pile | label: Str  | if_empty: Str {
+  suggested    | "Suggested" | "Reports that look like one animal will be offered here."
+  trails       | "Trails"    | "No reports have been joined here yet."
+  single       | "Single"    | "There are no single reports here."
 }
 
 pub view Workbench(found: Survey, in_view: Scope, edit pile: Pile) {
   live newest_first = found.animals.filter(animal => in_view.has(animal)).reversed()
+  live offers =
+    groups_on_offer(found).filter(parts => parts.any(part => in_view.has(part))).reversed()
 
   // Ticks last through a change of tab, so that a single report can be joined to a trail.
   var ticked = Set<Int>()
   live chosen = found.animals.filter(animal => @ticked.has(animal.id()))
 
-  fn size_of(which: Pile) -> Int { @newest_first.count(animal => pile_of(animal) == which) }
+  fn size_of(which: Pile) -> Int {
+    if which is :suggested { return @offers.size }
+    @newest_first.count(animal => pile_of(animal) == which)
+  }
 
   <div class="stack">
     <tabs.Tabs
@@ -34,6 +42,9 @@ pub view Workbench(found: Survey, in_view: Scope, edit pile: Pile) {
     <tabs.Panel id="piles">
       if size_of(@pile) == 0 { <p class="empty">{@pile.if_empty}</p> }
       <ul class="cards" tabindex="-1">
+        if @pile is :suggested {
+          for parts in @offers key parts[0].id() { <SuggestionCard parts={parts}/> }
+        }
         for animal in @newest_first if pile_of(animal) == @pile key animal.id() {
           <AnimalCard
             animal={animal}
@@ -49,8 +60,16 @@ pub view Workbench(found: Survey, in_view: Scope, edit pile: Pile) {
         }
       </ul>
     </tabs.Panel>
+    if @pile is :suggested and not found.separations.is_empty() {
+      <KeptApart separations={found.separations}/>
+    }
     if not @chosen.is_empty() { <JoinBar parts={@chosen} on.done={@ticked = Set()}/> }
   </div>
+}
+
+fn groups_on_offer(found: Survey) -> List<List<Animal>> {
+  var by_id = Map.of(found.animals, animal => (animal.id(), animal))
+  found.suggestions.map(ids => ids.filter_map(id => by_id.swap_remove(id)))
 }
 
 fn pile_of(animal: Animal) -> Pile {
@@ -70,7 +89,7 @@ view JoinBar(parts: List<Animal>, on.done) {
   <div class="card join-bar">
     <p role="status">
       <b>"{parts.size} chosen. "</b>
-      if @refusal is some(reason) { {reason} }
+      {@refusal else matching.doubt_about(parts.flat_map(animal => animal.tracks)) else ""}
     </p>
     <button class="ghost" on.click={on.done()}>"Clear"</button>
     <button class="primary" disabled={@refusal is not none} on.click={await join()}>
