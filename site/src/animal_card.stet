@@ -8,6 +8,7 @@ import ../../share/matching
 import ../../share/track { Track, Trail }
 import ../../src/trails
 import ./footprints { Footprint }
+import ./survey_map { spotlight }
 import ./wording
 
 pub fn announce_join(trail: Trail, part_count: Int) {
@@ -68,7 +69,7 @@ pub view AnimalCard(animal: Animal, is_ticked: Bool, on.tick: Bool) {
 
 // `controls` goes beside the title, and `beside` at the end of each track's line.
 pub view TracksCard(title: Str, tracks: [Track], controls: view(), beside: view(Track)) {
-  <li class="card tracks-card">
+  <li class="card tracks-card" on.pointerenter={spotlight(tracks)} on.focusin={spotlight(tracks)}>
     <div class="top">
       if tracks.first() is some(first) { <Footprint species={first.answers.species}/> }
       <hgroup><h2>{title}</h2><p>{wording.ages(tracks)}</p></hgroup>

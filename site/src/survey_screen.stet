@@ -37,9 +37,7 @@ view SurveyScreen(
       />
     </div>
     if not @found.unnamed.is_empty() { <Unnamed tracks={@found.unnamed}/> }
-    <div class="desk">
-      <Workbench found={@found} in_view={@in_view} pile={edit @pile}/>
-    </div>
+    <Workbench found={@found} in_view={@in_view} pile={edit @pile}/>
   </main>
 }
 

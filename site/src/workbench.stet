@@ -1,4 +1,4 @@
-// The lists that the ranger works through, and joining by hand.
+// The map, the lists that the ranger works through, and joining by hand.
 import calls
 import widgets/tabs
 import ../../share/animals { Animal }
@@ -8,6 +8,7 @@ import ../../src/trails
 import ./animal_card { AnimalCard, announce_join }
 import ./scope { Scope }
 import ./suggestions { KeptApart, SuggestionCard }
+import ./survey_map { SurveyMap, spotlight }
 
 pub table Pile | label: Str  | if_empty: Str {
   suggested    | "Suggested" | "Reports that look like one animal will be offered here."
@@ -29,41 +30,44 @@ pub view Workbench(found: Survey, in_view: Scope, edit pile: Pile) {
     @newest_first.count(animal => pile_of(animal) == which)
   }
 
-  <div class="stack">
-    <tabs.Tabs
-      id="piles"
-      aria-label="Lists"
-      items={Pile.all}
-      selected={@pile}
-      on.select={@pile = value}
-    >
-      view label(which) { "{which.label} ({size_of(which)})" }
-    </tabs.Tabs>
-    <tabs.Panel id="piles">
-      if size_of(@pile) == 0 { <p class="empty">{@pile.if_empty}</p> }
-      <ul class="cards" tabindex="-1">
-        if @pile is :suggested {
-          for parts in @offers key parts[0].id() { <SuggestionCard parts={parts}/> }
-        }
-        for animal in @newest_first if pile_of(animal) == @pile key animal.id() {
-          <AnimalCard
-            animal={animal}
-            is_ticked={@ticked.has(animal.id())}
-            on.tick={
-              if value {
-                _ = @ticked.add(animal.id())
-              } else {
-                _ = @ticked.swap_remove(animal.id())
+  <div class="desk">
+    <SurveyMap animals={@newest_first} offers={@offers}/>
+    <div class="stack" on.pointerleave={spotlight([])} on.focusout={spotlight([])}>
+      <tabs.Tabs
+        id="piles"
+        aria-label="Lists"
+        items={Pile.all}
+        selected={@pile}
+        on.select={@pile = value}
+      >
+        view label(which) { "{which.label} ({size_of(which)})" }
+      </tabs.Tabs>
+      <tabs.Panel id="piles">
+        if size_of(@pile) == 0 { <p class="empty">{@pile.if_empty}</p> }
+        <ul class="cards" tabindex="-1">
+          if @pile is :suggested {
+            for parts in @offers key parts[0].id() { <SuggestionCard parts={parts}/> }
+          }
+          for animal in @newest_first if pile_of(animal) == @pile key animal.id() {
+            <AnimalCard
+              animal={animal}
+              is_ticked={@ticked.has(animal.id())}
+              on.tick={
+                if value {
+                  _ = @ticked.add(animal.id())
+                } else {
+                  _ = @ticked.swap_remove(animal.id())
+                }
               }
-            }
-          />
-        }
-      </ul>
-    </tabs.Panel>
-    if @pile is :suggested and not found.separations.is_empty() {
-      <KeptApart separations={found.separations}/>
-    }
-    if not @chosen.is_empty() { <JoinBar parts={@chosen} on.done={@ticked = Set()}/> }
+            />
+          }
+        </ul>
+      </tabs.Panel>
+      if @pile is :suggested and not found.separations.is_empty() {
+        <KeptApart separations={found.separations}/>
+      }
+      if not @chosen.is_empty() { <JoinBar parts={@chosen} on.done={@ticked = Set()}/> }
+    </div>
   </div>
 }
 
