@@ -2,7 +2,7 @@
 .tracks-card:has(:checked) { border-color: var(--primary); box-shadow: 0 0 0 1px var(--primary) }
 
 .top { display: flex; flex-wrap: wrap; align-items: center; gap: 0.5rem 0.75rem; padding-bottom: 0.75rem }
-.top hgroup { flex: 1 1 9rem; gap: 0 }
+.top hgroup { flex: 1 1 8rem; gap: 0 }
 .top p { margin: 0 }
 
 ul { margin: 0; padding: 0; list-style: none }

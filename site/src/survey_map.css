@@ -1,6 +1,7 @@
 .survey-map { overflow: hidden; margin: 0; border: 1px solid var(--border); border-radius: calc(var(--radius) * 1.5); background: var(--card) }
 svg { display: block; width: 100%; height: auto }
 figcaption { margin: 0; padding: 0.6rem 1rem; color: var(--muted-foreground); font-size: 0.8rem }
+figcaption b { color: var(--foreground); font-size: 1.1rem }
 
 text { font-size: 15px; text-anchor: middle }
 .post rect { fill: var(--muted-foreground) }

@@ -46,8 +46,10 @@ pub view SurveyMap(animals: [Animal], offers: [List<Animal>]) {
         }
       </svg>
     </Zoomable>
+    // The map stays in view down a long list, so it repeats the count.
     <figcaption>
-      "Each pin points the way its animal went. Solid lines are trails, and dashed ones are suggestions."
+      <b>{animals.size.with_noun("animal", "animals")}</b>
+      " · Solid lines are trails, and dashed ones are suggestions."
     </figcaption>
   </figure>
 }

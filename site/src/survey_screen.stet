@@ -9,6 +9,7 @@ import ./counts { Counts, SnowClock }
 import ./layout { RangerShell }
 import ./scope { Scope }
 import ./workbench { Pile, Workbench }
+import ./wording
 
 // The filters are in the address, so they're still set when she comes back from a report.
 view SurveyScreen(
@@ -25,7 +26,7 @@ view SurveyScreen(
   }
 
   <title>"Survey"</title>
-  <main class="flow roomy">
+  <main class="flow">
     <SurveyHeader found={@found}/>
     <div class="card overview">
       <Counts animals={@found.animals} in_view={@in_view} on.choose={@species = value}/>
@@ -37,6 +38,7 @@ view SurveyScreen(
       />
     </div>
     if not @found.unnamed.is_empty() { <Unnamed tracks={@found.unnamed}/> }
+    <Undated count={@found.animals.sum(animal => animal.tracks.count(track => track.age is none))}/>
     <Workbench found={@found} in_view={@in_view} pile={edit @pile}/>
   </main>
 }
@@ -73,6 +75,16 @@ view Unnamed(tracks: [Track]) {
           "report {track.number} at {track.answers.marker.title}"
         </a>
       }
+    </span>
+  </p>
+}
+
+view Undated(count: Int) {
+  if count == 0 { return }
+  <p class="alert warning">
+    <span>
+      "{wording.reports(count)} of snowed-in prints can't be dated or matched until you "
+      <a href="/snowfalls">"record that snowfall"</a>"."
     </span>
   </p>
 }

@@ -59,7 +59,7 @@ view TracksScreen() at "/reports" in RangerShell {
   live table = data_table.table(@rows, row => "{row.number}", @columns, default_sort: "-number")
 
   <title>"All reports"</title>
-  <main class="flow roomy">
+  <main class="flow">
     <header>
       <hgroup>
         <h1>"All reports"</h1>

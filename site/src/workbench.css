@@ -8,5 +8,5 @@
 }
 
 @media (min-width: 60rem) {
-  .desk { grid-template-columns: minmax(0, 11fr) minmax(0, 9fr) }
+  .desk { grid-template-columns: minmax(0, 8fr) minmax(0, 7fr) }
 }

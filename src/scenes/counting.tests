@@ -97,3 +97,15 @@ test "a join is stopped once if another ranger has changed what was chosen" {
     expect counted(ranger) == [[1, 2, 4], [3], [5]]
   })
 }
+
+test "snowed-in prints remind the ranger of a snowfall that she hasn't recorded" {
+  play(() => {
+    ranger = signed_in("admin")
+    report(ranger, :hare, :black_bog, :north, prints: :snowed_in)
+    tab = ranger.open_tab("/survey")
+    expect tab.has_text(css(".alert"), "1 report of snowed-in prints can't be dated")
+    snowed(ranger, 2)
+    wait(5s)
+    expect tab.count(css(".alert")) == 0
+  })
+}

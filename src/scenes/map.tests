@@ -24,6 +24,7 @@ test "the map has a pin for each animal, and a suggestion's line turns solid whe
     tab.click("Join reports 1, 2, and 3")
     expect tab.count(css(".route.offer")) == 0
       and tab.attribute(css(".route"), "points") == mill_to_tarn
+    expect tab.texts(css("figcaption b")) == ["3 animals"]
 
     tab.click("Fox: 1")
     expect tab.count(css(".pin")) == 1 and tab.count(css(".route")) == 0
