@@ -52,3 +52,18 @@ test "recording a snowfall dates the reports again, but last winter's doesn't" {
     expect column(tab, 6) == ["Since Feb 28", "Feb 25 to Feb 28", "Feb 25 to Feb 28"]
   })
 }
+
+test "the ranger downloads the reports as a spreadsheet" {
+  play(() => {
+    ranger = signed_in("admin")
+    snowed(ranger, 20)
+    report(joined("ann"), :lynx, :old_mill, :east)
+    tab = ranger.open_tab("/reports")
+    tab.click("Download all")
+    text = tab.downloads()[0].text()
+    lines = text.lines()
+    expect lines.size == 2 and lines[0].contains("Prints,Made after,Made before,Seen,By")
+    expect lines[1]
+      == "1,Lynx,6 Old Mill,East,Clean,2027-02-28 13:00,,2027-03-01 09:00,ann,Counted alone,no"
+  })
+}

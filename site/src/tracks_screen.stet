@@ -1,5 +1,7 @@
 // Every report that has been sent, in a table.
+import browser
 import fields
+import icons { Icon }
 import locale
 import extra/data_table { DataTable }
 import ../../share/answers { Species }
@@ -7,6 +9,7 @@ import ../../share/track { Track }
 import ../../src/tracks
 import ./footprints { Footprint }
 import ./layout { RangerShell }
+import ./spreadsheet
 import ./wording
 
 // A track in words, which is what the table sorts, searches and filters by.
@@ -65,6 +68,9 @@ view TracksScreen() at "/reports" in RangerShell {
         <h1>"All reports"</h1>
         <p>"Everything that walkers have sent. Open a report to correct it."</p>
       </hgroup>
+      <button on.click={Files.download(File([spreadsheet.of_tracks(@all)], "snow-tracks.csv"))}>
+        <Icon name={icons.download}/>"Download all"
+      </button>
     </header>
     <DataTable table={@table} label="All reports" empty="Nobody has reported a track yet.">
       view cell(row, field) {
