@@ -5,6 +5,9 @@ import ./account { joined, signed_in }
 import ./main { play }
 import ./people { invited }
 import ./reports { lynx_at_mill }
+import ./corrections { correct }
+import ./snowfalls { snowed }
+import ./trails { join_reports, see }
 
 // This fails if a walker can see or change what's another's, or use what's only for rangers. It
 // finds each export by itself.
@@ -42,6 +45,22 @@ test "a walker can't tell that someone else has reported a track" with scenarios
     )
 
     bo.send(Server.reports.send(lynx_at_mill, 0))
+  })
+}
+
+test "a walker can't tell what the ranger has done, even with their own reports" with scenarios {
+  set_time_limit(5m)
+  two_worlds.run(play, worlds => {
+    (ranger, ann) = (signed_in("admin"), joined("ann"))
+    for hours in 0..4 { ann.send(Server.reports.send(lynx_at_mill, hours * 60)) }
+    _ = worlds.secretly(owner: ranger, outsiders: [copy ann, anonymous()], () => {
+      snowed(ranger, 20)
+      correct(ranger, 4, :fox, is_set_aside: true)
+      join_reports(ranger, [1, 2, 3])
+      ranger.post_call(Server.trails.separate(see(ranger, 3), 3))
+    })
+
+    for position in 0..4 { ann.send(Server.reports.withdraw(position)) }
   })
 }
 

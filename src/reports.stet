@@ -62,3 +62,16 @@ export mutation withdraw(_user: User, edit db: State, edit tx: Tx, position: Int
   number = access.own_report_number(db, tx.user_id, position)
   if not db.withdrawals.has(number) { db.withdrawals.insert(number, tx.now) }
 }
+
+// Nothing calls this. It proves that a walker's list is the same whatever the ranger has done.
+pub fn hides_the_survey(user: User, edit db: State, take other: State) -> Bool fails nothing {
+  claim result
+
+  before = mine(user, db) catch _ { return false }
+  db.snowfalls = other.snowfalls
+  db.corrections = other.corrections
+  db.memberships = other.memberships
+  db.separations = other.separations
+  after = mine(user, db) catch _ { return false }
+  after == before
+}

@@ -1,7 +1,7 @@
 import test_tabs { BrowserTab, css, open_blank_tab }
 import time
 import server/scenarios { TestClient }
-import ./account { joined, sign_in_by_form, signed_in }
+import ./account { sign_in_by_form, signed_in }
 import ./main { play }
 
 with scenarios, test_tabs
@@ -72,12 +72,5 @@ test "a screen that's behind can't delete a snowfall that has been put right" {
     ranger.send(Server.snowfalls.record(seen.began, seen.stopped + 1h))
     expect ranger.send(Server.snowfalls.delete(seen.began, seen.stopped)) fails e
       and e.kind is :not_found
-  })
-}
-
-test "a walker can't open the snowfalls" {
-  play(() => {
-    tab = joined("ann").open_tab("/snowfalls")
-    expect tab.is_visible("This screen is only for rangers.")
   })
 }

@@ -1,7 +1,7 @@
 import test_tabs { BrowserTab, css }
 import server/scenarios { wait }
 import ../../share/answers { Answers }
-import ../account { joined }
+import ../account { joined, sign_in_by_form }
 import ../main { play }
 import ../reports { lynx_at_mill }
 
@@ -90,5 +90,15 @@ test "a report that was left for over a week is refused, and can be thrown away"
     expect tab.has_text(css("main"), "That was over a week ago")
     tab.click("Start over")
     expect tab.is_visible("Which marker is nearest?")
+  })
+}
+
+test "an unsent report isn't shown to the next person who signs in on that phone" {
+  play(() => {
+    (tab, _) = (joined("ann").open_tab("/report"), joined("bo"))
+    describe_lynx(tab)
+    choose(tab, ["Account", "Sign out"])
+    sign_in_by_form(tab, "bo", "a-password")
+    expect tab.texts(css(".progress b")) == ["–", "–", "–", "–"]
   })
 }
