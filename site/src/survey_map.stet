@@ -8,9 +8,9 @@ import ./map_layout { Pin }
 import ./valley_map { Landscape, NorthArrow }
 
 // The reports on the card that has the pointer or the focus. The rest of the map fades.
-var spotlit = List<Int>()
+var spotlit = Set<Int>()
 
-pub fn spotlight(tracks: [Track]) { @spotlit = tracks.map(track => track.number) }
+pub fn spotlight(tracks: [Track]) { @spotlit = Set.of(tracks.map(track => track.number)) }
 
 pub view SurveyMap(animals: [Animal], offers: [List<Animal>]) {
   live pins = map_layout.pins(animals)
@@ -55,13 +55,15 @@ pub view SurveyMap(animals: [Animal], offers: [List<Animal>]) {
 }
 
 view Route(pins: [Pin], tracks: [Track], is_offer: Bool) {
+  live points = map_layout.route(pins, tracks)
+
   first = tracks.first() else return
 
   <polyline
     class="route species-{first.answers.species.name}"
     class.offer={is_offer}
     class.lit={tracks.all(track => @spotlit.has(track.number))}
-    points={map_layout.route(pins, tracks)}
+    points={@points}
   />
 }
 

@@ -65,16 +65,19 @@ view SurveyHeader(found: Survey) {
   </header>
 }
 
+const most_links = 4
+
 view Unnamed(tracks: [Track]) {
   <p class="alert warning">
     <span>
       "Not counted until you name the species: "
-      for i, track in tracks {
+      for i, track in tracks if i < most_links {
         if i > 0 { ", " }
         <a href="/reports/{track.number}">
           "report {track.number} at {track.answers.marker.title}"
         </a>
       }
+      if tracks.size > most_links { ", and {tracks.size - most_links} more" }
     </span>
   </p>
 }

@@ -109,3 +109,20 @@ test "snowed-in prints remind the ranger of a snowfall that she hasn't recorded"
     expect tab.count(css(".alert")) == 0
   })
 }
+
+test "a report of an unknown animal counts once the ranger has named it" {
+  play(() => {
+    ranger = signed_in("admin")
+    for hours in 0..6 {
+      report(ranger, :unknown, :black_bog, :north, hours_ago: hours)
+    }
+
+    tab = ranger.open_tab("/survey")
+    expect tab.count(css(".alert a")) == 4 and tab.has_text(css(".alert"), "and 2 more")
+    tab.click("report 1 at Black Bog")
+    tab.type("Species", "Moose")
+    tab.click("Save correction")
+    tab.back()
+    expect tab.texts(css(".tallies b")) == ["0", "0", "0", "0", "0", "1"]
+  })
+}
