@@ -36,8 +36,9 @@ export mutation send(
   edit tx: Tx,
   answers: Answers,
   minutes_ago: MinutesAgo,
+  draft_id: Int = 0,
 ) {
-  report = Report { answers, seen_at: tx.now - 1m * minutes_ago, sent_at: tx.now }
+  report = Report { answers, seen_at: tx.now - 1m * minutes_ago, sent_at: tx.now, draft_id }
   earlier = access.own_reports(db, user)
   if earlier.any(((number, other)) => is_repeat(report, other) and not db.withdrawals.has(number)) {
     return
@@ -52,9 +53,12 @@ export mutation send(
   db.reports.insert(db.reports.size() + 1, Private(tx.user_id, report))
 }
 
-// Someone who never heard that their report arrived will send it again.
+// Someone who never heard that their report arrived will send it again. `draft_id` tells that from
+// a second track that runs beside the first, as a pack's do.
 fn is_repeat(report: Report, other: Report) -> Bool {
-  report.answers == other.answers and other.seen_at - 2m <= report.seen_at <= other.seen_at + 2m
+  report.draft_id == other.draft_id
+    and report.answers == other.answers
+    and other.seen_at - 2m <= report.seen_at <= other.seen_at + 2m
 }
 
 // A report never changes, so there's nothing that the walker's screen could have missed.

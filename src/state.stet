@@ -13,7 +13,7 @@ pub type UserName = Text
   where not it.is_blank() and it.char_count() <= 100, "Enter a name of up to 100 characters."
 
 // What a walker sent. The owner of its row is that walker.
-pub data Report { answers: Answers, seen_at: Moment, sent_at: Moment }
+pub data Report { answers: Answers, seen_at: Moment, sent_at: Moment, draft_id: Int = 0 }
 
 pub data ReportIndexes { reporter: store.Index<Text> }
 

@@ -108,7 +108,8 @@ view LastLook(given: Answers, seen_at: Moment, on.sent: Species) {
   fn send() {
     minutes_ago = MinutesAgo.of(max(0, (Clock.now() - seen_at).ms() / 60_000))
       else fail calls.invalid("That was over a week ago, which is too long ago to report.")
-    await Server.reports.send(given, minutes_ago) catch error {
+    draft_id = @saved.value.finished_at?.ms() else 0
+    await Server.reports.send(given, minutes_ago, draft_id) catch error {
       if error.kind is not (:unreachable | :uncertain) { fail error }
       fail calls.invalid("There's no signal. Your answers are kept here, so send them again later.")
     }

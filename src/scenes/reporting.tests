@@ -102,3 +102,32 @@ test "an unsent report isn't shown to the next person who signs in on that phone
     expect tab.texts(css(".progress b")) == ["–", "–", "–", "–"]
   })
 }
+
+test "two tracks side by side are two reports" {
+  play(() => {
+    ann = joined("ann")
+    tab = ann.open_tab("/report")
+    for _ in 0..2 {
+      describe_lynx(tab)
+      choose(tab, ["Send report", "Report another track"])
+    }
+
+    expect ann.send(Server.reports.mine()).size == 2
+  })
+}
+
+test "a report whose reply never came is saved once, though it's sent again hours later" {
+  play(() => {
+    ann = joined("ann")
+    tab = ann.open_tab("/report")
+    describe_lynx(tab)
+    tab.set_network(:lost_reply(99))
+    tab.click("Send report")
+    wait(2h)
+    expect ann.send(Server.reports.mine()).size == 1
+    tab.set_network(:ok)
+    tab.reload()
+    tab.click("Send report")
+    expect tab.is_visible("Thank you") and ann.send(Server.reports.mine()).size == 1
+  })
+}
