@@ -8,8 +8,9 @@
 }
 
 /* On the right, a toast would cover the next Join button. */
-.toasts { --toasts-inset: auto auto 4.5rem 1rem }
+.toasts { --toasts-inset: auto auto 4.5rem 1rem; text-wrap: balance }
 
+.people li > div { flex-basis: 17rem }
 .list small { white-space: normal }
 .field-pairs { display: grid; grid-template-columns: repeat(auto-fit, minmax(max(14rem, 40%), 1fr)); gap: 1rem }
 .cards { display: grid; gap: 0.75rem; padding: 0; list-style: none }

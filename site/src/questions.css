@@ -30,7 +30,7 @@ button[aria-pressed="true"] { border-color: var(--primary); outline: 3px solid v
 
 .compass { position: relative; grid-template: repeat(3, 1fr) / repeat(3, 1fr); width: 100%; max-width: 30rem; aspect-ratio: 1; margin-inline: auto; padding: 0.625rem }
 .compass .ground { position: absolute; inset: 0; width: 100%; height: 100%; border: 1px solid var(--border); border-radius: var(--radius) }
-.compass button { position: relative; flex-direction: column; gap: 0; padding: 0; border-color: var(--input); border-radius: 50%; background: color-mix(in srgb, var(--card) 72%, transparent); font-size: 1rem; font-weight: 600 }
+.compass button { position: relative; flex-direction: column; gap: 0; padding: 0; border-color: color-mix(in srgb, var(--primary-text) 45%, transparent); border-radius: 1.5rem; background: color-mix(in srgb, var(--card) 72%, transparent); font-size: 1rem; font-weight: 600 }
 .arrow :global(svg) { display: block; width: 2.75rem; height: 2.75rem; color: var(--primary-text) }
 
 .snow-patch { width: 100%; max-width: 13rem; height: auto; margin-bottom: 0.5rem; border-radius: var(--radius); background: #d5e4f2; color: #2c4865 }
@@ -39,4 +39,12 @@ button[aria-pressed="true"] { border-color: var(--primary); outline: 3px solid v
 @media (min-width: 40rem) {
   .markers { grid-template-columns: repeat(4, 1fr) }
   .species { grid-template-columns: repeat(3, 1fr) }
+}
+
+/* On a short phone, "Not sure" would otherwise be out of sight. */
+@media (max-height: 48rem) and (max-width: 40rem) {
+  .species { gap: 0.375rem }
+  .species button { --print-size: 3.25rem; padding-block: 0.25rem }
+  .species b { font-size: 1.1rem }
+  .species small { font-size: 0.8rem }
 }

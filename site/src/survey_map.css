@@ -19,6 +19,9 @@ text { font-size: 15px; text-anchor: middle }
 .pin, .route { transition: opacity 0.2s }
 svg:has(.lit) .pin:not(.lit), svg:has(.lit) .route:not(.lit) { opacity: 0.2 }
 
+/* Dozens of lines would be a tangle, so they stay faint until their card is pointed at. */
+.busy .route:not(.lit) { stroke-opacity: 0.15 }
+
 @media (min-width: 60rem) {
   .survey-map { position: sticky; top: 4.5rem }
 }

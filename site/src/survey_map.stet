@@ -14,10 +14,11 @@ pub fn spotlight(tracks: [Track]) { @spotlit = Set.of(tracks.map(track => track.
 
 pub view SurveyMap(animals: [Animal], offers: [List<Animal>]) {
   live pins = map_layout.pins(animals)
+  live line_count = offers.size + animals.count(animal => animal.trail is not none)
 
   task start_with_nothing_lit { spotlight([]) }
 
-  <figure class="survey-map">
+  <figure class="survey-map" class.busy={@line_count > 12}>
     <Zoomable label="Map of Rime Valley" most={4.0}>
       <svg
         viewBox="0 0 {map_width} {map_height}"
