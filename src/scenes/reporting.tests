@@ -131,3 +131,21 @@ test "a report whose reply never came is saved once, though it's sent again hour
     expect tab.is_visible("Thank you") and ann.send(Server.reports.mine()).size == 1
   })
 }
+
+test "a marker's button is at its place on the map, and each arrow points its own way" {
+  play(() => {
+    tab = joined("ann").open_tab("/report")
+    place = tab.attribute("11 Black Bog on the map", "style") else ""
+    expect place.contains("left: 65%") and place.contains("top: 86%")
+
+    choose(tab, ["11 Black Bog", "Lynx"])
+    expect tab.texts(css(".compass button")).join(" ")
+      == "Northwest North Northeast West Can't tell East Southwest South Southeast"
+    for (position, degrees) in [
+      (1, 315), (2, 0), (3, 45), (4, 270), (6, 90), (7, 225), (8, 180), (9, 135),
+    ] {
+      arrow = css(".compass button:nth-of-type({position}) .arrow")
+      expect tab.attribute(arrow, "style") == "rotate: {degrees}deg;"
+    }
+  })
+}

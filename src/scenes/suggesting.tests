@@ -12,6 +12,7 @@ test "matching reports are offered in the order of travel, and count as one once
     tab = busy_weekend().open_tab("/survey")
     expect tab.texts(css(".tracks-card h2")) == ["3 reports, one lynx?"]
     expect tab.texts(css(".tracks-card li b")) == ["6 Old Mill", "7 Stone Bridge", "8 Frozen Tarn"]
+    expect tab.attribute(css(".tracks-card li:last-child .heading"), "style") == "rotate: 45deg;"
     expect estimate(tab) == "5 animals estimated from 5 reports"
 
     tab.set_network(each(:ok, :lost_reply(1)))
@@ -69,5 +70,15 @@ test "the ranger is warned when she joins prints of different ages" {
     tab.click("Choose Lynx, report 4")
     expect tab.has_text(css(".join-bar"), "aren't all the same age")
       and tab.is_enabled("Join the chosen")
+  })
+}
+
+test "the filters narrow the suggestions too" {
+  play(() => {
+    tab = busy_weekend().open_tab("/survey")
+    (filter, count) =
+      each(("Lynx: 4", 1), ("Fox: 1", 0), ("Since Feb 28: 3", 1), ("Before Feb 28: 2", 0))
+    tab.click(filter)
+    expect tab.count(css(".tracks-card")) == count and tab.count(css(".route.offer")) == count
   })
 }
