@@ -79,15 +79,15 @@ const only_for_admins = """
 fn set_up_users(name: Str) -> Customer {
   (user, signed_out, admin) = (joined(name), joined("old-{name}"), signed_in("admin"))
   expect signed_out.post("/_calls/sign_out", "").status() == 204
-  ((clerk, _), (leaver, leaver_id)) =
-    (invited("clerk-{name}", :ranger), invited("left-{name}", :ranger))
+  ((ranger, _), (leaver, leaver_id)) =
+    (invited("ranger-{name}", :ranger), invited("left-{name}", :ranger))
   user.send(Server.reports.send(lynx_at_mill, 0))
   user.send(Server.reports.withdraw(0))
   Customer {
     people: [user],
-    staff: [copy admin, copy clerk],  // They may see every user's data.
+    staff: [copy admin, copy ranger],  // They may see every user's data.
     staff_only: [only_for_rangers],
-    refused: [(signed_out, "/_calls/account/my_name"), (clerk, only_for_admins)],
+    refused: [(signed_out, "/_calls/account/my_name"), (ranger, only_for_admins)],
     leavers: [(leaver, admin.new_call(Server.people.set_disabled(leaver_id, true)))],
   }
 }

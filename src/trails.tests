@@ -156,6 +156,8 @@ test "a walker can't join or separate reports, even their own" {
     join_reports(ranger, [1, 2])
     expect ann.send(Server.trails.join(see_all(ranger, [3, 4]))) fails e and e.kind is :forbidden
     expect ann.send(Server.trails.separate(see(ranger, 1), 1)) fails e and e.kind is :forbidden
+    expect ann.send(Server.trails.keep_apart(see_all(ranger, [3, 4]))) fails e
+      and e.kind is :forbidden
     expect ann.send(Server.trails.break_up(see(ranger, 1))) fails e and e.kind is :forbidden
   })
 }
